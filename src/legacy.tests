@@ -1,0 +1,68 @@
+// These tests call the real C code, in its sandbox.
+
+fn year_ending(pattern: Pattern, end_month: Month, end_day: Day) -> Calendar {
+  Calendar { pattern, end_month, end_day, week_end: 6 }
+}
+
+fn period_text(calendar: Calendar, day: Str) -> Text {
+  date = time.Date.read(day) else panic("that's a date")
+  period = Legacy.period(calendar, Legacy.period_of(calendar, date))
+  "{period.year}/{period.number} {period.first_day} {period.last_day}"
+}
+
+test "a financial year is named for the year in which it ends" {
+  june = year_ending(:monthly, 6, 30)
+  expect period_text(june, "2025-06-30") == "2025/12 2025-06-01 2025-06-30"
+  expect period_text(june, "2025-07-01") == "2026/1 2025-07-01 2025-07-31"
+  expect period_text(year_ending(:quarterly, 3, 31), "2025-12-31") == "2026/3 2025-10-01 2025-12-31"
+  expect period_text(year_ending(:yearly, 12, 31), "2025-01-01") == "2025/1 2025-01-01 2025-12-31"
+}
+
+test "a year that ends with February takes in the leap day" {
+  february = year_ending(:yearly, 2, each(28, 29))
+  expect period_text(february, "2024-02-29") == "2024/1 2023-03-01 2024-02-29"
+  expect period_text(february, "2100-02-28") == "2100/1 2099-03-01 2100-02-28"
+}
+
+test "a year may end inside a month" {
+  expect period_text(year_ending(:monthly, 4, 5), "2025-04-05") == "2025/12 2025-03-06 2025-04-05"
+  expect period_text(year_ending(:monthly, 4, 5), "2025-04-06") == "2026/1 2025-04-06 2025-05-05"
+  expect period_text(year_ending(:monthly, 3, 30), "2025-02-28") == "2025/11 2025-01-31 2025-02-28"
+}
+
+test "a 4-4-5 year has whole weeks, and its last period takes a 53rd" {
+  retail = year_ending(:four_four_five, 9, 30)
+  expect period_text(retail, "2022-09-25") == "2023/1 2022-09-25 2022-10-22"
+  expect period_text(retail, "2022-12-01") == "2023/3 2022-11-20 2022-12-24"
+  expect period_text(retail, "2023-09-30") == "2023/12 2023-08-20 2023-09-30"
+  expect period_text(retail, "2024-09-28") == "2024/12 2024-08-25 2024-09-28"
+}
+
+test "only the financial years 1000 to 9999 are known" {
+  june = year_ending(:yearly, 6, 30)
+  expect period_text(june, "0999-07-01") == "1000/1 0999-07-01 1000-06-30"
+  expect period_text(june, "9999-06-30") == "9999/1 9998-07-01 9999-06-30"
+  expect period_text(june, each("0000-01-01", "0999-06-30", "9999-07-01")) fails OutsideCalendar {}
+  expect Legacy.period(
+    june,
+    each(Int.min_value(), -1, 999, 10_000, Int.max_value()),
+  ) fails OutsideCalendar {}
+}
+
+test "each date is inside its period, and periods have no gap or overlap" (
+  calendar: Calendar,
+  date: time.Date,
+) {
+  id = Legacy.period_of(calendar, date) catch _ {
+    expect date.year <= 999 or date.year >= 9998
+    return
+  }
+
+  period = Legacy.period(calendar, id)
+  expect period.first_day <= date <= period.last_day
+  expect Legacy.period_of(calendar, period.first_day) == id
+  expect Legacy.period_of(calendar, period.last_day) == id
+  if period.year < 9999 {
+    expect Legacy.period(calendar, id + 1).first_day == period.last_day.plus_days(1)
+  }
+}
