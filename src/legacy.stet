@@ -2,6 +2,7 @@
 //
 // Nothing is proved about the C code, so its arguments and results have narrow types.
 import time
+import ./money { Amount, Rate }
 
 // How a financial year is divided. Each period of a 4-4-5 year counts as one month.
 pub table Pattern | months: Int {
@@ -28,7 +29,25 @@ pub data Period { year: time.Year, number: Month, first_day: time.Date, last_day
 // The old module knows the financial years 1000 to 9999.
 pub data OutsideCalendar {}
 
+// No life can be longer than the calendar.
+pub type LifeMonths = Int where 1 <= it <= 120_000
+
+// All that the old module can be told about an asset. With no rate, its charges are equal.
+pub data OldAsset {
+  first_period: PeriodId,
+  cost: Amount,
+  final_value: Amount,
+  life_months: LifeMonths,
+  declining_rate: Rate?,
+  sold_in: PeriodId?,
+} where final_value <= cost and first_period <= (sold_in else first_period)
+
+pub data OldEntry { charge: Amount, disposed: Amount }
+
 pub port Legacy {
   period_of(calendar: Calendar, date: time.Date) readonly -> PeriodId fails OutsideCalendar
   period(calendar: Calendar, id: Int) readonly -> Period fails OutsideCalendar
+
+  // Returns an entry for each period, from the asset's first.
+  charges(pattern: Pattern, asset: OldAsset) readonly -> List<OldEntry>
 }

@@ -1,4 +1,5 @@
 // These tests call the real C code, in its sandbox.
+import ./money { max_amount }
 
 fn year_ending(pattern: Pattern, end_month: Month, end_day: Day) -> Calendar {
   Calendar { pattern, end_month, end_day, week_end: 6 }
@@ -65,4 +66,49 @@ test "each date is inside its period, and periods have no gap or overlap" (
   if period.year < 9999 {
     expect Legacy.period(calendar, id + 1).first_day == period.last_day.plus_days(1)
   }
+}
+
+fn old_asset(cost: Amount, life_months: LifeMonths) -> OldAsset {
+  OldAsset {
+    first_period: 2020,
+    cost,
+    final_value: 0,
+    life_months,
+    declining_rate: none,
+    sold_in: none,
+  }
+}
+
+fn yearly_charges(asset: OldAsset) -> Text {
+  Legacy.charges(:yearly, asset).map(entry => "{entry.charge}").join(" ")
+}
+
+test "an equal charge is rounded once, which can leave cents behind or cut the last one short" {
+  expect yearly_charges(old_asset(100, 36)) == "33.33 33.33 33.33"
+  expect yearly_charges(old_asset(200, 36)) == "66.67 66.67 66.66"
+}
+
+test "a life that ends inside a period has a smaller last charge" {
+  expect yearly_charges(old_asset(1000, 30)) == "400.00 400.00 200.00"
+}
+
+test "declining charges drop fractions of a cent, and turn equal when that's more" {
+  asset = OldAsset { ..old_asset(999.99, 60), declining_rate: 40 }
+  expect yearly_charges(asset) == "399.99 240.00 144.00 108.00 108.00"
+  expect yearly_charges(OldAsset { ..asset, final_value: 300 }) == "399.99 240.00 60.00 0.00 0.00"
+}
+
+test "a disposal takes the remaining value, with no charge in its period" {
+  expect Legacy.charges(:yearly, OldAsset { ..old_asset(100, 36), sold_in: 2021 })
+    == [OldEntry { charge: 33.33, disposed: 0 }, OldEntry { charge: 0, disposed: 66.67 }]
+  expect Legacy.charges(:yearly, OldAsset { ..old_asset(100, 36), sold_in: 2030 }).last()
+    == OldEntry { charge: 0, disposed: 0.01 }
+}
+
+test "the largest amounts don't overflow" {
+  expect yearly_charges(old_asset(max_amount, 12)) == "9999999999999.99"
+  expect yearly_charges(OldAsset { ..old_asset(max_amount, 24), declining_rate: 99.9999 })
+    == "9999989999999.99 10000000.00"
+  expect yearly_charges(OldAsset { ..old_asset(max_amount, 24), declining_rate: 1200 })
+    == "9999999999999.99 0.00"
 }
