@@ -1,0 +1,54 @@
+// Where an asset's cost has gone. Only this module can make or change a Balance.
+import ./money { Amount }
+
+// `cost` is all that was ever spent, including the cost of parts that have since been disposed of.
+pub type Balance {
+  pub readonly cost: Amount = 0,
+  pub readonly charged: Amount = 0,
+  pub readonly disposed: Amount = 0,
+  pub readonly remaining: Amount = 0,
+  pub readonly final_value: Amount = 0,
+}
+  // Total cost equals depreciation charged, value disposed of and value remaining.
+  claim @cost == @charged + @disposed + @remaining
+  // The asset is never below its final value.
+  claim @final_value <= @remaining
+
+// The part of an asset that a disposal takes: `part` out of `whole`.
+pub data Share { part: Int, whole: Int } where 0 < part <= whole
+
+pub const everything = Share { part: 1, whole: 1 }
+
+pub fn Share.is_everything(self) -> Bool { @part == @whole }
+
+// The balance before an asset is bought.
+pub fn Balance.zero() -> Balance { Balance {} }
+
+pub fn Balance.bought(cost: Amount, final_value: Amount) -> Balance {
+  require final_value <= cost
+
+  Balance { cost, remaining: cost, final_value }
+}
+
+// The most that can still be charged.
+pub fn Balance.chargeable(self) -> Amount { @remaining - @final_value }
+
+pub fn Balance.charge(edit self, amount: Amount) {
+  require amount <= @chargeable()
+
+  @charged += amount
+  @remaining -= amount
+}
+
+// The final value shrinks in the same proportion as the remaining value.
+pub fn Balance.dispose(edit self, share: Share) {
+  kept = share.leaves(@remaining)
+  @disposed += @remaining - kept
+  @remaining = kept
+  @final_value = share.leaves(@final_value)
+}
+
+// What's left of an amount once this share is gone, to the nearest cent.
+pub fn Share.leaves(self, amount: Amount) -> Amount {
+  amount.mul_div(@whole - @part, @whole, :half_up) else never
+}
