@@ -1,0 +1,77 @@
+// The new charges. An asset's schedule is worked out from its facts alone, as if no period were
+// closed.
+import ./balance { Balance }
+import ./legacy { LifeMonths, PeriodId }
+import ./money { Amount, Rate }
+import ./schedule { Row }
+
+pub type PeriodMonths = Int where 1 <= it <= 12
+
+// With no rate, the charges are equal.
+pub data Asset {
+  first_period: PeriodId,
+  cost: Amount,
+  final_value: Amount,
+  life_months: LifeMonths,
+  declining_rate: Rate?,
+} where final_value <= cost
+
+// An amount that's charged in equal parts. Its running total is rounded, and not each part, so the
+// rounding never builds up.
+data Spread { amount: Amount, from_age: Int }
+
+// An asset during one of its periods. `age` is the months that came before that period.
+type Progress {
+  balance: Balance,
+  period: PeriodId,
+  age: Int = 0,
+  life_months: LifeMonths,
+  spread: Spread,
+  rows: List<Row> = [],
+}
+
+pub fn calculate(asset: Asset, period_months: PeriodMonths) -> List<Row> {
+  balance = Balance.bought(asset.cost, asset.final_value)
+  var progress = Progress {
+    balance,
+    period: asset.first_period,
+    life_months: asset.life_months,
+    spread: Spread { amount: balance.chargeable(), from_age: 0 },
+  }
+
+  loop {
+    progress.finish_period(asset.declining_rate, period_months)
+    if progress.balance.chargeable() == 0 { return take progress.rows }
+    progress.period += 1
+  }
+}
+
+fn Progress.finish_period(edit self, declining_rate: Rate?, period_months: PeriodMonths) {
+  @age += period_months
+  equal = @equal_charge()
+  declining = declining_charge(@balance, declining_rate, period_months)
+  @balance.charge(max(equal, declining))
+  if declining > equal { @restart_spread() }
+
+  if @rows.last()?.balance != @balance { @rows.push(Row { period: @period, balance: @balance }) }
+}
+
+// What it takes to bring the spread up to date.
+fn Progress.equal_charge(self) -> Amount {
+  if @age >= @life_months { return @balance.chargeable() }
+
+  due = @spread.amount.mul_div(@age - @spread.from_age, @life_months - @spread.from_age, :half_up)
+    else panic("a spread starts before the present age")
+  due - (@spread.amount - @balance.chargeable())
+}
+
+fn Progress.restart_spread(edit self) {
+  @spread = Spread { amount: @balance.chargeable(), from_age: @age }
+}
+
+fn declining_charge(balance: Balance, yearly_rate: Rate?, period_months: PeriodMonths) -> Amount {
+  rate = yearly_rate else return 0
+  whole = 12 * Rate(100).units
+  part = min(rate.units * period_months, whole)
+  min(balance.remaining.mul_div(part, whole, :half_up) else never, balance.chargeable())
+}
