@@ -1,5 +1,5 @@
 // Where an asset's cost has gone. Only this module can make or change a Balance.
-import ./money { Amount }
+import ./money { Amount, max_amount }
 
 // `cost` is all that was ever spent, including the cost of parts that have since been disposed of.
 pub type Balance {
@@ -32,6 +32,13 @@ pub fn Balance.bought(cost: Amount, final_value: Amount) -> Balance {
 
 // The most that can still be charged.
 pub fn Balance.chargeable(self) -> Amount { @remaining - @final_value }
+
+pub fn Balance.improve(edit self, amount: Amount) {
+  require @cost + amount <= max_amount
+
+  @cost += amount
+  @remaining += amount
+}
 
 pub fn Balance.charge(edit self, amount: Amount) {
   require amount <= @chargeable()

@@ -1,11 +1,17 @@
 // The new charges. An asset's schedule is worked out from its facts alone, as if no period were
 // closed.
-import ./balance { Balance }
+import ./balance { Balance, Share }
 import ./legacy { LifeMonths, PeriodId }
 import ./money { Amount, Rate }
 import ./schedule { Row }
 
 pub type PeriodMonths = Int where 1 <= it <= 12
+
+// A revised life is the whole life, counted from the start of the asset's first period.
+pub type Change = improvement(Amount) | revised_life(LifeMonths) | disposal(Share)
+
+// A change takes effect at the start of its period, before that period's charge.
+pub data Event { period: PeriodId, change: Change }
 
 // With no rate, the charges are equal.
 pub data Asset {
@@ -14,7 +20,14 @@ pub data Asset {
   final_value: Amount,
   life_months: LifeMonths,
   declining_rate: Rate?,
-} where final_value <= cost
+  events: List<Event> = [],
+} where final_value <= cost and are_in_order(first_period, events)
+
+fn are_in_order(first_period: PeriodId, events: [Event]) -> Bool {
+  every at, event in events {
+    event.period >= if at == 0 { first_period } else { events[at - 1].period }
+  }
+}
 
 // An amount that's charged in equal parts. Its running total is rounded, and not each part, so the
 // rounding never builds up.
@@ -39,11 +52,31 @@ pub fn calculate(asset: Asset, period_months: PeriodMonths) -> List<Row> {
     spread: Spread { amount: balance.chargeable(), from_age: 0 },
   }
 
+  for event in asset.events {
+    while progress.period < event.period {
+      progress.finish_period(asset.declining_rate, period_months)
+      progress.period += 1
+    }
+
+    progress.apply(event.change)
+  }
+
   loop {
     progress.finish_period(asset.declining_rate, period_months)
     if progress.balance.chargeable() == 0 { return take progress.rows }
     progress.period += 1
   }
+}
+
+// Earlier charges stand, and what's left to charge is spread over the life that's left.
+fn Progress.apply(edit self, change: Change) {
+  match change {
+    :improvement(amount) => @balance.improve(amount)
+    :revised_life(months) => @life_months = months
+    :disposal(share) => @balance.dispose(share)
+  }
+
+  @restart_spread()
 }
 
 fn Progress.finish_period(edit self, declining_rate: Rate?, period_months: PeriodMonths) {

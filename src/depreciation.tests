@@ -1,6 +1,8 @@
+import ./balance
 import ./legacy { OldAsset, Pattern }
 import ./money { Money, max_amount }
 import ./old_schedule
+import ./samples { Sample }
 import ./schedule { balance_at }
 
 fn asset(cost: Amount, life_months: LifeMonths) -> Asset {
@@ -42,6 +44,41 @@ test "the largest amounts don't overflow" {
   expect charges(asset(max_amount, 36)) == "3333333333333.33 3333333333333.33 3333333333333.33"
 }
 
+fn Asset.after(self, period: PeriodId, change: Change) -> Asset {
+  Asset { ..self, events: @events + [Event { period, change }] }
+}
+
+test "an improvement is spread over the life that's left, or charged at once if none is" {
+  expect charges(asset(1000, 48).after(2022, :improvement(300))) == "250.00 250.00 400.00 400.00"
+  expect charges(asset(100, 12).after(2022, :improvement(30))) == "100.00 0.00 30.00"
+  expect charges(asset(100, 12).after(2022, :improvement(30)).after(2022, :revised_life(48)))
+    == "100.00 0.00 15.00 15.00"
+}
+
+test "a revised life changes only the charges from its period on" {
+  expect charges(asset(900, 36).after(2021, :revised_life(60)))
+    == "300.00 150.00 150.00 150.00 150.00"
+  expect charges(asset(1000, 60).after(2022, :revised_life(each(1, 36)))) == "200.00 200.00 600.00"
+}
+
+test "a partial disposal takes its share of the remaining value and of the final value" {
+  desks = Asset { ..asset(1200, 48), final_value: 200 }.after(2022, :disposal(Share {
+    part: 1,
+    whole: 4,
+  }))
+
+  expect charges(desks) == "250.00 250.00 187.50 187.50"
+
+  last = balance_at(calculate(desks, 12), 2030)
+  expect (last.disposed, last.remaining) == (175, 150)
+}
+
+test "a whole disposal ends the schedule, with no charge in its period" {
+  sold = asset(900, 36).after(2021, :disposal(balance.everything))
+  expect charges(sold) == "300.00 0.00"
+  expect balance_at(calculate(sold, 12), 2021).disposed == 600
+}
+
 type ShortLife = Int where 1 <= it <= 600
 
 // This is what justifies calling the whole difference "rounding".
@@ -70,5 +107,60 @@ test "the old module is never more than a cent a period away" (
     period = first_period + periods - 1
     gap = balance_at(new_rows, period).charged - balance_at(old_rows, period).charged
     expect gap.abs() <= Money.units(periods)
+  }
+}
+
+fn nearest(numerator: Int, denominator: Int) -> Int {
+  (2 * numerator + denominator) / (2 * denominator)
+}
+
+// A plain version, in cents. At each change it writes out a fresh plan of equal charges, one for
+// each period of the life that's left. Returns (cost, charged, disposed, remaining) for each
+// period.
+fn model(asset: Asset, months: Int, periods: Int) -> List<(Int, Int, Int, Int)> {
+  var cost = Int(asset.cost.units), charged = 0, disposed = 0, floor = Int(asset.final_value.units)
+  var life = Int(asset.life_months), plan = List<Int>(), needs_plan = true
+  var balances = List<(Int, Int, Int, Int)>()
+  for done in 0..periods {
+    for event in asset.events.filter(event => event.period == asset.first_period + done) {
+      needs_plan = true
+      match event.change {
+        :improvement(amount) => cost += amount.units
+        :revised_life(revised) => life = revised
+        :disposal(share) => {
+          disposed = cost
+            - charged
+            - nearest((cost - charged - disposed) * (share.whole - share.part), share.whole)
+          floor = nearest(floor * (share.whole - share.part), share.whole)
+        }
+      }
+    }
+
+    value = cost - charged - disposed
+    if needs_plan {
+      left = max(life - done * months, 1)
+      plan = []
+      for used in 0..left by months {
+        plan.push(nearest((value - floor) * min(used + months, left), left) - plan.sum())
+      }
+    }
+
+    equal = if plan.is_empty() { 0 } else { plan.remove(0) }
+    declining =
+      min(nearest(value * (asset.declining_rate?.units else 0) * months, 12_000_000), value - floor)
+    needs_plan = declining > equal
+    charged += max(equal, declining)
+    balances.push((cost, charged, disposed, cost - charged - disposed))
+  }
+
+  balances
+}
+
+test "the schedule matches a plain version" (sample: Sample, pattern: Pattern) {
+  rows = calculate(sample.asset(), pattern.months)
+  for done, expected in model(sample.asset(), pattern.months, 80) {
+    found = balance_at(rows, sample.asset().first_period + done)
+    expect (found.cost.units, found.charged.units, found.disposed.units, found.remaining.units)
+      == expected
   }
 }

@@ -1,0 +1,41 @@
+// Generated assets, small enough that their events often fall in the same period.
+import ./balance { Share }
+import ./depreciation { Asset, Change, Event }
+import ./money { Money, Rate }
+
+pub type Price = Money where 0 <= it <= 1_000_000
+pub type Life = Int where 1 <= it <= 60
+pub type Offset = Int where 0 <= it <= 12
+pub type Sevenths = Int where 1 <= it <= 7
+pub type Step = improve(Price) | revise(Life) | sell(Sevenths)
+
+pub data Sample {
+  start: Offset,
+  chargeable: Price,
+  final_value: Price,
+  life_months: Life,
+  declining_rate: Rate?,
+  steps: List<(Offset, Step)>,
+}
+
+pub fn Sample.asset(self) -> Asset {
+  first_period = 2020 + @start
+  events =
+    @steps.map(((offset, step)) => Event { period: first_period + offset, change: step.change() })
+  Asset {
+    first_period,
+    cost: @chargeable + @final_value,
+    final_value: @final_value,
+    life_months: @life_months,
+    declining_rate: @declining_rate,
+    events: events.sorted_by(event => event.period),
+  }
+}
+
+fn Step.change(self) -> Change {
+  match self {
+    :improve(amount) => :improvement(amount)
+    :revise(months) => :revised_life(months)
+    :sell(part) => :disposal(Share { part, whole: 7 })
+  }
+}
