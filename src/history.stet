@@ -1,0 +1,89 @@
+// Joins one asset's closed figures to its recalculated schedule.
+//
+// The closed rows are kept as they are, and the open rows have the recalculated balances. So any
+// difference between the two lands in the first open period, and nowhere else.
+import ./balance { Balance }
+import ./depreciation { Asset }
+import ./legacy { OldAsset, Pattern, PeriodId }
+import ./money { Money }
+import ./old_schedule
+import ./schedule { Row, balance_at, is_in_order }
+
+pub data History {
+  closed: List<Row> = [],
+  unbooked_rounding: Money = 0,  // The old module's rounding difference, until a close books it.
+  old_asset: OldAsset? = none,   // What the old module knew at the handover.
+} where is_in_order(closed)
+
+// What has to be added to the closed figures to reach the recalculated ones. `rounding` and
+// `catch_up` are both depreciation.
+pub data Adjustment {
+  cost: Money = 0,
+  rounding: Money = 0,
+  catch_up: Money = 0,
+  disposed: Money = 0,
+}
+
+pub fn Adjustment.is_zero(self) -> Bool { self == Adjustment {} }
+
+// The change in the value remaining.
+pub fn Adjustment.remaining(self) -> Money { @cost - @rounding - @catch_up - @disposed }
+
+// Takes over the old module's figures for the closed periods. Its rounding is measured on just the
+// facts that it knew, so that the effect of an improvement isn't passed off as rounding.
+pub fn History.adopt(asset: Asset, pattern: Pattern, closed_through: PeriodId) -> History {
+  sale =
+    asset.events.first_where(event => event.change is :disposal(share) and share.is_everything())
+  old_asset = OldAsset {
+    first_period: asset.first_period,
+    cost: asset.cost,
+    final_value: asset.final_value,
+    life_months: asset.life_months,
+    declining_rate: asset.declining_rate,
+    sold_in: sale?.period,
+  }
+
+  old_rows = old_schedule.calculate(pattern, old_asset)
+  as_known = Asset { ..asset, events: if sale is some(event) { [event] } else { [] } }
+  new_rows = depreciation.calculate(as_known, pattern.months)
+  History {
+    closed: old_rows.filter(row => row.period <= closed_through),
+    unbooked_rounding: balance_at(new_rows, closed_through).charged
+      - balance_at(old_rows, closed_through).charged,
+    old_asset,
+  }
+}
+
+// The balance at the end of the closed periods.
+pub fn History.booked(self) -> Balance { @closed.last()?.balance else Balance.zero() }
+
+// `due` is the recalculated balance at the end of the closed periods.
+pub fn History.adjustment(self, due: Balance) -> Adjustment {
+  booked = @booked()
+  Adjustment {
+    cost: due.cost - booked.cost,
+    rounding: @unbooked_rounding,
+    catch_up: due.charged - booked.charged - @unbooked_rounding,
+    disposed: due.disposed - booked.disposed,
+  }
+}
+
+// The rows that follow the closed ones.
+pub fn History.open_rows(self, recalculated: [Row], closed_through: PeriodId) -> List<Row> {
+  adjustment = @adjustment(balance_at(recalculated, closed_through))
+  if adjustment.is_zero() {
+    return recalculated.filter(row => row.period > closed_through)
+  }
+
+  first_open = closed_through + 1
+  var rows: List<Row> = [
+    Row {
+      period: first_open,
+      balance: balance_at(recalculated, first_open),
+      rounding: adjustment.rounding,
+      catch_up: adjustment.catch_up,
+    },
+  ]
+  rows.append(recalculated.filter(row => row.period > first_open))
+  rows
+}
