@@ -13,6 +13,10 @@ pub type Change = improvement(Amount) | revised_life(LifeMonths) | disposal(Shar
 // A change takes effect at the start of its period, before that period's charge.
 pub data Event { period: PeriodId, change: Change }
 
+pub fn Event.is_whole_disposal(self) -> Bool {
+  @change is :disposal(share) and share.is_everything()
+}
+
 // With no rate, the charges are equal.
 pub data Asset {
   first_period: PeriodId,

@@ -1,0 +1,199 @@
+// Reads a client's assets.csv and events.csv. Everything that the calculations rely on is checked
+// here.
+import csv
+import time
+import ./balance { Share }
+import ./depreciation { Asset, Change, Event }
+import ./legacy { Calendar, Legacy, LifeMonths, PeriodId }
+import ./money { Amount, Money, Percent, Rate, max_amount }
+
+// The assets by id, in the order of assets.csv.
+pub type Register = Map<Text, Asset>
+
+pub data BadRegister { file: Text, problem: Text }
+
+data AssetRow {
+  asset: Text,
+  in_service: time.Date,
+  cost: Amount,
+  final_value: Amount,
+  life_months: LifeMonths,
+  method: Method,
+  rate: Text?,
+}
+
+data EventRow {
+  asset: Text,
+  date: time.Date,
+  event: EventKind,
+  amount: Amount?,
+  life_months: LifeMonths?,
+  share: Text?,
+}
+
+type Method = equal | declining
+type EventKind = improvement | revised_life | disposal
+
+AssetRow is csv.Csv
+EventRow is csv.Csv
+
+data BadLine { line: Int, problem: Text }
+data DatedEvent { line: Int, asset: Text, date: time.Date, event: Event }
+
+pub fn parse(assets_csv: Str, events_csv: Str, calendar: Calendar) -> Register {
+  var register = Register(), in_service = Map<Text, time.Date>(), total_cost: Amount = 0
+  in_file(
+    "assets.csv",
+    () => for (line, row) in read_rows<AssetRow>(assets_csv, ["rate"]) {
+      if register.has(row.asset) {
+        fail BadLine { line, problem: "{row.asset} is listed twice" }
+      }
+
+      add_cost(edit total_cost, row.cost, line)
+      register[row.asset] = row.to_asset(calendar, line)
+      in_service[row.asset] = row.in_service
+    },
+  )
+
+  in_file("events.csv", () => {
+    var events = List<DatedEvent>()
+    for (line, row) in read_rows<EventRow>(events_csv, ["amount", "life_months", "share"]) {
+      start = in_service.get(row.asset)
+        else fail BadLine { line, problem: "{row.asset} isn't in assets.csv" }
+      if row.date < start {
+        fail BadLine { line, problem: "{row.asset} wasn't in service until {start}" }
+      }
+
+      event = Event { period: period_of(calendar, row.date, line), change: row.to_change(line) }
+      add_cost(edit total_cost, row.amount else 0, line)
+      events.push(DatedEvent { line, asset: row.asset, date: row.date, event })
+    }
+
+    add_events(edit register, events, calendar)
+  })
+
+  register
+}
+
+// On one day, disposals come first, so that the part that replaces another isn't disposed of too.
+fn add_events(edit register: Register, events: [DatedEvent], calendar: Calendar) {
+  for dated in events.sorted_by(dated => (dated.date, dated.event.change is not :disposal(_))) {
+    edit asset = register.get(dated.asset) else panic("each event's asset was looked up")
+    if asset.events.last() is some(previous) and previous.is_whole_disposal() {
+      fail BadLine { line: dated.line, problem: "all of {dated.asset} has been disposed of" }
+    }
+
+    if dated.event.change is :revised_life(months) {
+      check_life(calendar, asset.first_period, months, dated.line)
+    }
+
+    asset.events.push(dated.event)
+  }
+}
+
+fn AssetRow.to_asset(self, calendar: Calendar, line: Int) -> Asset {
+  if @asset.is_empty() { fail BadLine { line, problem: "the asset has no id" } }
+  if @final_value > @cost {
+    fail BadLine { line, problem: "the final value is above the cost" }
+  }
+
+  first_period = period_of(calendar, @in_service, line)
+  check_life(calendar, first_period, @life_months, line)
+  declining_rate: Rate? = match @method {
+    :equal => if @rate is none {
+      none
+    } else {
+      fail BadLine { line, problem: "equal charges have no rate" }
+    }
+    :declining => parse_rate(@rate else "") else fail BadLine {
+      line,
+      problem: "declining charges need a yearly rate such as 25%, above 0% and at most 1200%",
+    }
+  }
+
+  Asset {
+    first_period,
+    cost: @cost,
+    final_value: @final_value,
+    life_months: @life_months,
+    declining_rate,
+  }
+}
+
+fn EventRow.to_change(self, line: Int) -> Change {
+  match (@event, @amount, @life_months, @share) {
+    (:improvement, some(amount), none, none) => :improvement(amount)
+    (:revised_life, none, some(months), none) => :revised_life(months)
+    (:disposal, none, none, some(text)) => :disposal(parse_share(text) else fail BadLine {
+      line,
+      problem: "a share is written as 25% or 1 of 3, and is above nothing and at most the whole",
+    })
+    else => fail BadLine { line, problem: "{@event} needs {@event.column()}, and no other value" }
+  }
+}
+
+table EventKind.column(self) -> Str {
+  :improvement  => "amount"
+  :revised_life => "life_months"
+  :disposal     => "share"
+}
+
+// The sign is required, since 0.25 could mean 25% or a quarter of one.
+fn parse_percent(text: Str) -> Percent? { Percent.read(try text.strip_suffix("%")) }
+
+fn parse_rate(text: Str) -> Rate? { Rate.of(try parse_percent(text)) }
+
+// A share isn't written as 1/3, because a spreadsheet would turn that into a date.
+fn parse_share(text: Str) -> Share? {
+  (part, whole) = match text.cut_text(" of ") {
+    (before, some(after)) => (try before.to_int(), try after.to_int())
+    (_, none) => ((try parse_percent(text)).units, Percent(100).units)
+  }
+
+  if 0 < part <= whole { Share { part, whole } } else { none }
+}
+
+// One limit on the client's total cost keeps every balance and every column's total in range.
+fn add_cost(edit total: Amount, cost: Amount, line: Int) {
+  total = Amount.of(total + cost)
+    else fail BadLine { line, problem: "the total cost is above {max_amount}" }
+}
+
+fn period_of(calendar: Calendar, date: time.Date, line: Int) -> PeriodId {
+  Legacy.period_of(calendar, date) catch _ {
+    fail BadLine { line, problem: "{date} isn't in the financial years 1000 to 9999" }
+  }
+}
+
+fn check_life(calendar: Calendar, first_period: PeriodId, months: LifeMonths, line: Int) {
+  _ = Legacy.period(calendar, first_period + (months - 1) / calendar.pattern.months) catch _ {
+    fail BadLine { line, problem: "the life goes past the financial year 9999" }
+  }
+}
+
+// Returns each row with its line number, except for those that a spreadsheet left empty.
+fn read_rows<T: csv.Csv + Owned>(text: Str, optional_columns: [Str]) -> List<(Int, T)> {
+  options = csv.RecordOptions { allow_missing: optional_columns, trim_cells: true }
+  var reader = csv.named_reader(text, ','), rows = List<(Int, T)>()
+  while reader.next() {
+    if reader.row.all(cell => cell.is_blank()) { continue }
+    rows.push((reader.line, reader.decode<T>(options)))
+  }
+
+  rows
+}
+
+fn in_file(file: Str, work: fn() fails BadLine | csv.ParseError | csv.RecordError) {
+  work() catch e {
+    problem = match e {
+      BadLine(bad) => "line {bad.line}: {bad.problem}"
+      csv.ParseError(bad) => "line {bad.line}: {bad.kind.message()}"
+      csv.RecordError(bad) => {
+        hint = if bad.hint.is_empty() { "" } else { " ({bad.hint})" }
+        "line {bad.line}: {bad.column}: {bad.message}{hint}"
+      }
+    }
+
+    fail BadRegister { file, problem }
+  }
+}

@@ -1,0 +1,98 @@
+const yearly = Calendar { pattern: :yearly, end_month: 12, end_day: 31, week_end: 6 }
+const asset_columns = "asset,in_service,cost,final_value,life_months,method,rate\n"
+const event_columns = "asset,date,event,amount,life_months,share\n"
+const van_row = "van,2020-03-01,1000,100,60,declining,25%"
+
+fn problem_with(assets: Str, events: Str = "") -> Text {
+  _ = parse(asset_columns + assets, event_columns + events, yearly) catch e {
+    return "{e.file}: {e.problem}"
+  }
+
+  "none"
+}
+
+test "events are put in order of date, and on one day a disposal comes first" {
+  events = """
+    van,2023-01-05,improvement,50.5,,
+    van,2023-01-05,disposal,,,1 of 3
+    van,2021-12-31,revised_life,,72,
+    van,2021-01-01,disposal,,,12.5%
+    """
+  expect parse(asset_columns + van_row, event_columns + events, yearly).get("van") == Asset {
+    first_period: 2020,
+    cost: 1000,
+    final_value: 100,
+    life_months: 60,
+    declining_rate: 25,
+    events: [
+      Event { period: 2021, change: :disposal(Share { part: 125_000, whole: 1_000_000 }) },
+      Event { period: 2021, change: :revised_life(72) },
+      Event { period: 2023, change: :disposal(Share { part: 1, whole: 3 }) },
+      Event { period: 2023, change: :improvement(50.50) },
+    ],
+  }
+}
+
+test "a spreadsheet's extra columns, empty rows and padding are accepted" {
+  assets = "\u{feff}note,asset,in_service,cost,final_value,life_months,method\r\n"
+    + "old, desk ,2020-01-01, 5 ,0,12,equal\r\n,,,,,,\r\n"
+  expect parse(assets, "asset,date,event\r\n", yearly).keys() == ["desk"]
+}
+
+test "a bad asset is refused with its line" {
+  expect problem_with("{van_row}\n{van_row}") == "assets.csv: line 3: van is listed twice"
+  expect problem_with(",2020-01-01,1,0,12,equal,") == "assets.csv: line 2: the asset has no id"
+  expect problem_with("a,2020-01-01,1,1.01,12,equal,")
+    .ends_with("the final value is above the cost")
+  expect problem_with("a,2020-01-01,1,0,12,equal,5%").ends_with("equal charges have no rate")
+  expect problem_with("a,2020-01-01,1,0,12,declining,{each("", "0.25", "0%", "1201%")}")
+    .contains("need a yearly rate")
+  expect problem_with("a,0202-01-01,1,0,12,equal,").ends_with("financial years 1000 to 9999")
+  expect problem_with("a,9999-01-01,1,0,12,equal,") == "none"
+  expect problem_with("a,9999-01-01,1,0,13,equal,").ends_with("goes past the financial year 9999")
+}
+
+test "a cell that doesn't fit its column is refused" {
+  row = each(
+    "a,2020-02-30,1,0,12,equal,",
+    "a,2020-01-01,-1,0,12,equal,",
+    "a,2020-01-01,1.001,0,12,equal,",
+    "a,2020-01-01,1,0,0,equal,",
+    "a,2020-01-01,1,0,12,straight,",
+    "a,2020-01-01,1,000.00,0,12,equal,",
+  )
+  expect problem_with(row).starts_with("assets.csv: line 2")
+}
+
+test "a bad event is refused with its line" {
+  expect problem_with(van_row, "car,2021-01-01,improvement,1,,")
+    == "events.csv: line 2: car isn't in assets.csv"
+  expect problem_with(van_row, "van,2020-02-29,improvement,1,,").ends_with("until 2020-03-01")
+  expect problem_with(van_row, "van,2021-01-01,improvement,{each(",,", "1,72,")}")
+    .ends_with("improvement needs amount, and no other value")
+  expect problem_with(
+    van_row,
+    "van,2021-01-01,disposal,,,{each("0%", "101%", "4 of 3", "0 of 0", "0.5")}",
+  ).contains("a share is written as")
+  expect problem_with(van_row, "van,2021-01-01,revised_life,,99999,").ends_with("year 9999")
+  expect problem_with(van_row, "van,2022-01-01,improvement,1,,\nvan,2021-01-01,disposal,,,100%")
+    == "events.csv: line 2: all of van has been disposed of"
+}
+
+test "the total cost has to fit" {
+  expect problem_with(van_row, "van,2021-01-01,improvement,9999999998999.99,,") == "none"
+  expect problem_with(van_row, "van,2021-01-01,improvement,9999999999000,,")
+    == "events.csv: line 2: the total cost is above 9999999999999.99"
+}
+
+test "whatever is accepted of a damaged register can be calculated" (position: u16, byte: Ascii) {
+  var both =
+    concat([van_row, "|van,2021-01-01,disposal,,,1 of 3\nvan,2022-01-01,revised_life,,72,"])
+  both[Int(position) % both.size] = byte
+  (assets, events) = (both.utf8() else panic("it's ASCII")).cut('|')
+  register = parse(asset_columns + assets, event_columns + (events else ""), yearly) catch _ {
+    return
+  }
+
+  for _, asset in register { expect depreciation.calculate(asset, 12).size > 0 }
+}
