@@ -1,4 +1,5 @@
 // Where an asset's cost has gone. Only this module can make or change a Balance.
+import json { Json }
 import ./money { Amount, max_amount }
 
 // `cost` is all that was ever spent, including the cost of parts that have since been disposed of.
@@ -13,6 +14,8 @@ pub type Balance {
   claim @cost == @charged + @disposed + @remaining
   // The asset is never below its final value.
   claim @final_value <= @remaining
+
+pub Balance is Json
 
 // The part of an asset that a disposal takes: `part` out of `whole`.
 pub data Share { part: Int, whole: Int } where 0 < part <= whole

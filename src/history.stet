@@ -5,23 +5,24 @@
 import ./balance { Balance }
 import ./depreciation { Asset }
 import ./legacy { OldAsset, Pattern, PeriodId }
-import ./money { Money }
+import ./money { CatchUp, Difference, Money }
 import ./old_schedule
 import ./schedule { Row, balance_at, is_in_order }
 
 pub data History {
   closed: List<Row> = [],
-  unbooked_rounding: Money = 0,  // The old module's rounding difference, until a close books it.
-  old_asset: OldAsset? = none,   // What the old module knew at the handover.
+  // The old module's rounding difference, until a close books it.
+  unbooked_rounding: Difference = 0,
+  old_asset: OldAsset? = none,  // What the old module knew at the handover.
 } where is_in_order(closed)
 
 // What has to be added to the closed figures to reach the recalculated ones. `rounding` and
 // `catch_up` are both depreciation.
 pub data Adjustment {
-  cost: Money = 0,
-  rounding: Money = 0,
-  catch_up: Money = 0,
-  disposed: Money = 0,
+  cost: Difference = 0,
+  rounding: Difference = 0,
+  catch_up: CatchUp = 0,
+  disposed: Difference = 0,
 }
 
 pub fn Adjustment.is_zero(self) -> Bool { self == Adjustment {} }

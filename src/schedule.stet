@@ -1,11 +1,11 @@
 // A schedule is a list of rows in order of period. A period in which nothing moves needs no row.
 import ./balance { Balance }
 import ./legacy { PeriodId }
-import ./money { Money }
+import ./money { CatchUp, Difference }
 
 // An asset's balance at the end of a period. `rounding` and `catch_up` are the parts of that
 // period's depreciation that make up for a difference in earlier ones.
-pub data Row { period: PeriodId, balance: Balance, rounding: Money = 0, catch_up: Money = 0 }
+pub data Row { period: PeriodId, balance: Balance, rounding: Difference = 0, catch_up: CatchUp = 0 }
 
 pub fn is_in_order(rows: [Row]) -> Bool {
   every at in 1..rows.size { rows[at - 1].period < rows[at].period }

@@ -1,0 +1,70 @@
+// The record of a client's closed periods. Closed figures are read from here and never worked out
+// again, so nothing that's entered later can reach them.
+import json { Json }
+import ./depreciation { Asset }
+import ./history { Adjustment, History }
+import ./legacy { Calendar, PeriodId }
+import ./register { Register }
+import ./schedule { Row, balance_at }
+
+pub type Books {
+  pub readonly calendar: Calendar,
+  pub readonly closed_through: PeriodId,
+  histories: Map<Text, History>,
+}
+  // Only closed periods are on record.
+  claim every _, history in @histories {
+    every row in history.closed { row.period <= @closed_through }
+  }
+
+pub Books is Json { is_saved = true }
+
+// Closes the periods up to `through` with the old module's figures.
+pub fn Books.adopt(register: Register, calendar: Calendar, through: PeriodId) -> Books {
+  var histories = Map<Text, History>()
+  for id, asset in register {
+    histories[id] = History.adopt(asset, calendar.pattern, through)
+  }
+
+  Books { calendar, closed_through: through, histories }
+}
+
+// An asset that's new since the last close has an empty history.
+pub fn Books.history(self, id: Str) -> History { @histories.get(id) else History {} }
+
+// Finds an asset that has closed figures and is no longer listed, as after a mistyped id.
+pub fn Books.missing_from(self, register: Register) -> Text? {
+  for id, history in @histories {
+    if not history.closed.is_empty() and not register.has(id) { return id }
+  }
+
+  none
+}
+
+pub fn Books.schedule(self, id: Str, asset: Asset) -> List<Row> {
+  history = @history(id)
+  history.closed + history.open_rows(@recalculate(asset), @closed_through)
+}
+
+// What the first open period has to take up for this asset.
+pub fn Books.adjustment(self, id: Str, asset: Asset) -> Adjustment {
+  @history(id).adjustment(balance_at(@recalculate(asset), @closed_through))
+}
+
+// Closes more periods with the figures that `schedule` gives, which books the adjustments.
+pub fn Books.close(edit self, register: Register, through: PeriodId) {
+  require through > @closed_through
+
+  var histories = copy @histories
+  for id, asset in register {
+    closed = @schedule(id, asset).filter(row => row.period <= through)
+    histories[id] = History { closed, unbooked_rounding: 0, old_asset: @history(id).old_asset }
+  }
+
+  @histories = histories
+  @closed_through = through
+}
+
+fn Books.recalculate(self, asset: Asset) -> List<Row> {
+  depreciation.calculate(asset, @calendar.pattern.months)
+}

@@ -1,0 +1,81 @@
+import ./legacy { Pattern }
+import ./samples { Offset, Sample }
+
+fn calendar_of(pattern: Pattern) -> Calendar {
+  Calendar { pattern, end_month: 12, end_day: 31, week_end: 6 }
+}
+
+fn only(asset: Asset) -> Register { Map.of_pairs([("lathe", asset)]) }
+
+const lathe = Asset {
+  first_period: 2020,
+  cost: 100,
+  final_value: 0,
+  life_months: 36,
+  declining_rate: none,
+}
+
+test "an adjustment is booked once" {
+  var books = Books.adopt(only(lathe), calendar_of(:yearly), 2021)
+  expect books.adjustment("lathe", lathe) == Adjustment { rounding: 0.01 }
+
+  books.close(only(lathe), 2022)
+  expect books.adjustment("lathe", lathe).is_zero()
+  expect books.schedule("lathe", lathe).map(row => (row.balance.charged, row.rounding))
+    == [(33.33, 0), (66.66, 0), (100, 0.01)]
+}
+
+test "an asset that was left out of the closed periods is caught up in the first open one" {
+  books = Books.adopt(Register(), calendar_of(:yearly), 2021)
+  expect books.adjustment("lathe", lathe) == Adjustment { cost: 100, catch_up: 66.67 }
+  expect books.schedule("lathe", lathe).map(row => row.period) == [2022]
+}
+
+test "only an asset with closed figures is missed" {
+  expect Books.adopt(only(lathe), calendar_of(:yearly), 2020).missing_from(Register()) == "lathe"
+  expect Books.adopt(only(lathe), calendar_of(:yearly), 2019).missing_from(Register()) is none
+}
+
+test "saved books that break a rule aren't read" {
+  saved = json.encode(Books.adopt(only(lathe), calendar_of(:yearly), 2021))
+  (good, bad) = each(
+    (`"charged":33.33`, `"charged":33.34`),
+    (`"closed_through":2021`, `"closed_through":2020`),
+    (`"period":2020`, `"period":2021`),
+  )
+  expect json.try_decode<Books>(saved) is not none
+  expect json.try_decode<Books>(saved.replace(good, bad)) is none
+}
+
+// Each round replaces all of the asset's facts, and then closes some more periods.
+test "closed rows outlast any rewriting of the register" (
+  first: Sample,
+  pattern: Pattern,
+  adopted: Offset,
+  rounds: List<(Sample, Offset)>,
+) {
+  var books = Books.adopt(only(first.asset()), calendar_of(pattern), 2019 + adopted)
+  var closed = copy books.history("lathe").closed
+  for (sample, periods) in rounds {
+    (asset, through) = (sample.asset(), books.closed_through)
+    rows = books.schedule("lathe", asset)
+    expect rows.filter(row => row.period <= through) == closed
+    expect schedule.is_in_order(rows)
+
+    // The first open period has its ordinary charge, and the adjustment on top.
+    fresh = depreciation.calculate(asset, pattern.months)
+    adjustment = books.adjustment("lathe", asset)
+    expect balance_at(rows, through + 1).charged - balance_at(rows, through).charged
+      == balance_at(fresh, through + 1).charged
+        - balance_at(fresh, through).charged
+        + adjustment.rounding
+        + adjustment.catch_up
+    expect balance_at(rows, 9999).remaining == balance_at(fresh, 9999).final_value
+
+    books.close(only(asset), through + 1 + periods)
+    books = json.decode_saved<Books>(json.encode(books))
+    expect books.schedule("lathe", asset) == rows
+    expect books.adjustment("lathe", asset).is_zero()
+    closed = rows.filter(row => row.period <= books.closed_through)
+  }
+}
