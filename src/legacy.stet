@@ -1,6 +1,7 @@
 // The firm's old C module, which is in legacy/. legacy.c answers this port.
 //
 // Nothing is proved about the C code, so its arguments and results have narrow types.
+import cli
 import time
 import ./money { Amount, Rate }
 
@@ -11,6 +12,8 @@ pub table Pattern | months: Int {
   yearly          | 12
   four_four_five  | 1
 }
+
+pub Pattern is cli.Cli { four_four_five as "4-4-5" }
 
 pub type Month = Int where 1 <= it <= 12
 pub type Day = Int where 1 <= it <= 31

@@ -38,57 +38,66 @@ AssetRow is csv.Csv
 EventRow is csv.Csv
 
 data BadLine { line: Int, problem: Text }
-data DatedEvent { line: Int, asset: Text, date: time.Date, event: Event }
+data DatedEvent { line: Int, date: time.Date, event: Event }
+
+// An asset whose events are still being collected.
+data Listing { asset: Asset, in_service: time.Date, events: List<DatedEvent> = [] }
 
 pub fn parse(assets_csv: Str, events_csv: Str, calendar: Calendar) -> Register {
-  var register = Register(), in_service = Map<Text, time.Date>(), total_cost: Amount = 0
-  in_file(
-    "assets.csv",
-    () => for (line, row) in read_rows<AssetRow>(assets_csv, ["rate"]) {
-      if register.has(row.asset) {
+  var listings = Map<Text, Listing>(), total_cost: Amount = 0, register = Register()
+  in_file("assets.csv", () => {
+    for (line, row) in read_rows<AssetRow>(assets_csv, ["rate"]) {
+      if listings.has(row.asset) {
         fail BadLine { line, problem: "{row.asset} is listed twice" }
       }
 
       add_cost(edit total_cost, row.cost, line)
-      register[row.asset] = row.to_asset(calendar, line)
-      in_service[row.asset] = row.in_service
-    },
-  )
+      listings[row.asset] = Listing {
+        asset: row.to_asset(calendar, line),
+        in_service: row.in_service,
+      }
+    }
+  })
 
   in_file("events.csv", () => {
-    var events = List<DatedEvent>()
     for (line, row) in read_rows<EventRow>(events_csv, ["amount", "life_months", "share"]) {
-      start = in_service.get(row.asset)
+      edit listing = listings.get(row.asset)
         else fail BadLine { line, problem: "{row.asset} isn't in assets.csv" }
-      if row.date < start {
-        fail BadLine { line, problem: "{row.asset} wasn't in service until {start}" }
-      }
-
-      event = Event { period: period_of(calendar, row.date, line), change: row.to_change(line) }
+      listing.add_event(row, calendar, line)
       add_cost(edit total_cost, row.amount else 0, line)
-      events.push(DatedEvent { line, asset: row.asset, date: row.date, event })
     }
 
-    add_events(edit register, events, calendar)
+    for id, listing in listings { register[id] = listing.finish(id) }
   })
 
   register
 }
 
-// On one day, disposals come first, so that the part that replaces another isn't disposed of too.
-fn add_events(edit register: Register, events: [DatedEvent], calendar: Calendar) {
-  for dated in events.sorted_by(dated => (dated.date, dated.event.change is not :disposal(_))) {
-    edit asset = register.get(dated.asset) else panic("each event's asset was looked up")
-    if asset.events.last() is some(previous) and previous.is_whole_disposal() {
-      fail BadLine { line: dated.line, problem: "all of {dated.asset} has been disposed of" }
-    }
-
-    if dated.event.change is :revised_life(months) {
-      check_life(calendar, asset.first_period, months, dated.line)
-    }
-
-    asset.events.push(dated.event)
+fn Listing.add_event(edit self, row: EventRow, calendar: Calendar, line: Int) {
+  if row.date < @in_service {
+    fail BadLine { line, problem: "{row.asset} wasn't in service until {@in_service}" }
   }
+
+  event = Event { period: period_of(calendar, row.date, line), change: row.to_change(line) }
+  if event.change is :revised_life(months) {
+    check_life(calendar, @asset.first_period, months, line)
+  }
+
+  @events.push(DatedEvent { line, date: row.date, event })
+}
+
+// On one day, disposals come first, so that the part that replaces another isn't disposed of too.
+fn Listing.finish(self, id: Str) -> Asset {
+  var events = List<Event>()
+  for dated in @events.sorted_by(dated => (dated.date, dated.event.change is not :disposal(_))) {
+    if events.last() is some(previous) and previous.is_whole_disposal() {
+      fail BadLine { line: dated.line, problem: "all of {id} has been disposed of" }
+    }
+
+    events.push(dated.event)
+  }
+
+  Asset { ..@asset, events }
 }
 
 fn AssetRow.to_asset(self, calendar: Calendar, line: Int) -> Asset {

@@ -1,0 +1,78 @@
+import ./books { Books }
+import ./legacy { Calendar, Legacy, PeriodId }
+import ./register { Register }
+import ./schedule { movement }
+import ./sheet { Line, Sheet }
+
+// How much of an asset's schedule goes on one line.
+pub type Grouping = period | year | asset
+
+data Span { name: Text, first: PeriodId, last: PeriodId }
+
+pub fn schedules(books: Books, register: Register, grouping: Grouping) -> Sheet {
+  var sheet = Sheet {
+    word_headings: ["Asset", "Period", "Status"],
+    amount_headings: [
+      "Opening", "Added", "Charge", "Rounding", "Catch-up", "Disposed", "Remaining",
+    ],
+  }
+
+  for id, asset in register {
+    rows = books.schedule(id, asset)
+    for span in spans(books.calendar, rows.map(row => row.period), grouping) {
+      moved = movement(rows, span.first, span.last)
+      sheet.lines.push(Line {
+        words: [id, span.name, span.status(books.closed_through)],
+        amounts: [
+          moved.opening,
+          moved.added,
+          moved.charge,
+          moved.rounding,
+          moved.catch_up,
+          moved.disposed,
+          moved.remaining,
+        ],
+      })
+    }
+  }
+
+  sheet
+}
+
+// Returns the spans that cover these periods, which are in order. A period is named by its last
+// day.
+fn spans(calendar: Calendar, periods: [PeriodId], grouping: Grouping) -> List<Span> {
+  var found = List<Span>()
+  for id in periods {
+    if found.last() is some(span) and id <= span.last { continue }
+
+    period = Legacy.period(calendar, id)
+    found.push(match grouping {
+      :period => Span { name: "{period.last_day}", first: id, last: id }
+      :year => {
+        first = id - (period.number - 1)
+        Span { name: "FY{period.year}", first, last: first + 12 / calendar.pattern.months - 1 }
+      }
+      :asset => {
+        last = periods[periods.size - 1]
+        Span {
+          name: "{period.first_day} to {Legacy.period(calendar, last).last_day}",
+          first: id,
+          last,
+        }
+      }
+    })
+  }
+
+  found
+}
+
+fn Span.status(self, closed_through: PeriodId) -> Str {
+  if @last <= closed_through {
+    "closed"
+  } else if @first > closed_through {
+    "open"
+  } else {
+    "part closed"
+  }
+}

@@ -1,0 +1,31 @@
+// A report's table, for a terminal or a spreadsheet.
+import csv
+import unicode
+import ./money { Money }
+
+// Each line has some words, beginning with an asset's id, and then some amounts.
+pub data Sheet { word_headings: List<Text>, amount_headings: List<Text>, lines: List<Line> = [] }
+pub data Line { words: List<Text>, amounts: List<Money> }
+
+pub fn Sheet.text(self) -> Text {
+  alignments = List.filled(@word_headings.size, unicode.Align.left)
+    + List.filled(@amount_headings.size, unicode.Align.right)
+  var rows: List<List<Text>> = [@word_headings + @amount_headings]
+  for line in @lines {
+    rows.push(line.words + line.amounts.map(amount => amount.text().with_commas()))
+  }
+
+  unicode.format_table(rows, alignments)
+}
+
+pub fn Sheet.csv(self) -> Text {
+  var writer = csv.Writer.for_people(',', [:words], line_ending: :lf)
+  writer.write_row(@word_headings + @amount_headings)
+  for line in @lines {
+    writer.write_row(line.words + line.amounts.map(amount => amount.text()))
+  }
+
+  // Excel needs a byte-order mark to read anything beyond ASCII.
+  text = writer.take_text()
+  if text.is_ascii() { text } else { "\u{feff}{text}" }
+}
