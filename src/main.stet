@@ -17,6 +17,7 @@ import ./sheet { Sheet }
 type Command =
   | adopt(client: cli.File, Adopt)    // take over the old module's closed periods
   | schedule(client: cli.File, View)  // print the schedules
+  | compare(client: cli.File, View)   // set the schedules beside the old module's
 
 data Adopt {
   periods: Pattern,               // how the year is divided
@@ -54,6 +55,13 @@ fn run(command: Command) -> Text {
     :schedule(folder, view) => {
       loaded = client.load(folder.path())
       render(reports.schedules(loaded.books, view.chosen(loaded.register), view.grouping), view.csv)
+    }
+    :compare(folder, view) => {
+      loaded = client.load(folder.path())
+      render(
+        reports.comparison(loaded.books, view.chosen(loaded.register), view.grouping),
+        view.csv,
+      )
     }
   }
 }

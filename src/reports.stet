@@ -1,7 +1,8 @@
 import ./books { Books }
 import ./legacy { Calendar, Legacy, PeriodId }
+import ./old_schedule
 import ./register { Register }
-import ./schedule { movement }
+import ./schedule { Row, movement }
 import ./sheet { Line, Sheet }
 
 // How much of an asset's schedule goes on one line.
@@ -31,6 +32,42 @@ pub fn schedules(books: Books, register: Register, grouping: Grouping) -> Sheet 
           moved.catch_up,
           moved.disposed,
           moved.remaining,
+        ],
+      })
+    }
+  }
+
+  sheet
+}
+
+// Sets each schedule beside the old module's, as it stood at the handover. An asset that was
+// entered since then has no old figures.
+pub fn comparison(books: Books, register: Register, grouping: Grouping) -> Sheet {
+  var sheet = Sheet {
+    word_headings: ["Asset", "Period", "Status"],
+    amount_headings: ["Old charge", "New charge", "Difference", "Old remaining", "New remaining"],
+  }
+
+  for id, asset in register {
+    new_rows = books.schedule(id, asset)
+    old_rows: List<Row> = if books.history(id).old_asset is some(old_asset) {
+      old_schedule.calculate(books.calendar.pattern, old_asset)
+    } else {
+      []
+    }
+
+    periods = (old_rows + new_rows).map(row => row.period).sorted()
+    for span in spans(books.calendar, periods, grouping) {
+      was = movement(old_rows, span.first, span.last)
+      now = movement(new_rows, span.first, span.last)
+      sheet.lines.push(Line {
+        words: [id, span.name, span.status(books.closed_through)],
+        amounts: [
+          was.depreciation(),
+          now.depreciation(),
+          now.depreciation() - was.depreciation(),
+          was.remaining,
+          now.remaining,
         ],
       })
     }
