@@ -15,9 +15,10 @@ import ./sheet { Sheet }
 // Rewrites a client's depreciation schedules, and leaves the closed periods as they are. CLIENT is
 // a folder with assets.csv and events.csv.
 type Command =
-  | adopt(client: cli.File, Adopt)    // take over the old module's closed periods
-  | schedule(client: cli.File, View)  // print the schedules
-  | compare(client: cli.File, View)   // set the schedules beside the old module's
+  | adopt(client: cli.File, Adopt)         // take over the old module's closed periods
+  | schedule(client: cli.File, View)       // print the schedules
+  | compare(client: cli.File, View)        // set the schedules beside the old module's
+  | adjustments(client: cli.File, Format)  // propose adjustments for the first open period
 
 data Adopt {
   periods: Pattern,               // how the year is divided
@@ -32,6 +33,10 @@ data View {
   csv: Bool,                   // print CSV
 }
 
+data Format {
+  csv: Bool,  // print CSV
+}
+
 type Weekday = monday | tuesday | wednesday | thursday | friday | saturday | sunday
 
 Command is cli.Cli
@@ -43,6 +48,7 @@ Adopt is cli.Cli {
   through as "--through DATE"
 }
 
+Format is cli.Cli
 View is cli.Cli { asset as "--asset ID", grouping as "--by" }
 
 // Returns what to print.
@@ -63,6 +69,19 @@ fn run(command: Command) -> Text {
         view.csv,
       )
     }
+    :adjustments(folder, format) => {
+      loaded = client.load(folder.path())
+      proposed = reports.adjustments(loaded.books, loaded.register)
+      if format.csv { proposed.csv() } else { describe_adjustments(proposed) }
+    }
+  }
+}
+
+fn describe_adjustments(adjustments: Sheet) -> Text {
+  if adjustments.lines.is_empty() {
+    "No adjustments are needed.\n"
+  } else {
+    adjustments.with_total().text()
   }
 }
 

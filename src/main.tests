@@ -139,3 +139,21 @@ test "a comparison matches in the closed years, and shows where the schedules pa
       == ["van 2019-01-01 to 2022-12-31 part closed 9000.00 9000.00 0.00 1000.00 1000.00"]
   })
 }
+
+test "old rounding is proposed apart from what was entered late" with scenarios {
+  with_adopted_client(() => {
+    expect report("adjustments c") == ["lathe 2020-12-31 0.00 0.01 0.00 0.00 -0.01"]
+
+    write_file(
+      "c/events.csv",
+      "{no_events}van,2019-06-01,disposal,,,10%\nlathe,2019-03-01,improvement,50,,\n",
+    )
+    expect run_command("adjustments c").stdout == """
+      Asset  Period       Cost  Rounding  Catch-up  Disposed  Remaining
+      lathe  2020-12-31  50.00      0.01     25.00      0.00      24.99
+      van    2020-12-31   0.00      0.00   -400.00  1,000.00    -600.00
+      Total              50.00      0.01   -375.00  1,000.00    -575.01
+
+      """
+  })
+}

@@ -76,6 +76,27 @@ pub fn comparison(books: Books, register: Register, grouping: Grouping) -> Sheet
   sheet
 }
 
+// Lists what the first open period has to take up, for each asset that needs anything.
+pub fn adjustments(books: Books, register: Register) -> Sheet {
+  first_open = Legacy.period(books.calendar, books.closed_through + 1)
+  var sheet = Sheet {
+    word_headings: ["Asset", "Period"],
+    amount_headings: ["Cost", "Rounding", "Catch-up", "Disposed", "Remaining"],
+  }
+
+  for id, asset in register {
+    change = books.adjustment(id, asset)
+    if change.is_zero() { continue }
+
+    sheet.lines.push(Line {
+      words: [id, "{first_open.last_day}"],
+      amounts: [change.cost, change.rounding, change.catch_up, change.disposed, change.remaining()],
+    })
+  }
+
+  sheet
+}
+
 // Returns the spans that cover these periods, which are in order. A period is named by its last
 // day.
 fn spans(calendar: Calendar, periods: [PeriodId], grouping: Grouping) -> List<Span> {

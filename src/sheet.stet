@@ -7,6 +7,21 @@ import ./money { Money }
 pub data Sheet { word_headings: List<Text>, amount_headings: List<Text>, lines: List<Line> = [] }
 pub data Line { words: List<Text>, amounts: List<Money> }
 
+pub fn Sheet.with_total(self) -> Sheet {
+  total = Line {
+    words: List.filled_by(
+      @word_headings.size,
+      column => Text(if column == 0 { "Total" } else { "" }),
+    ),
+    amounts: List.filled_by(
+      @amount_headings.size,
+      column => @lines.sum(line => line.amounts[column]),
+    ),
+  }
+
+  Sheet { ..self, lines: @lines + [total] }
+}
+
 pub fn Sheet.text(self) -> Text {
   alignments = List.filled(@word_headings.size, unicode.Align.left)
     + List.filled(@amount_headings.size, unicode.Align.right)
