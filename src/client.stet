@@ -27,6 +27,35 @@ pub fn load(folder: Path) -> Client {
   with_register(folder, decode_books(saved))
 }
 
+// Closes the periods up to `last_day`. Returns the client as it was before, or none if they had
+// been closed already.
+pub fn close(folder: Path, last_day: time.Date, accepts_adjustments: Bool) -> Client? {
+  var before: Client? = none
+  io.update(books_path(folder), contents => {
+    saved = contents else fail not_adopted()
+    client = with_register(folder, decode_books(saved))
+    through = period_ending(client.books.calendar, last_day)
+    if through <= client.books.closed_through {
+      before = none
+      return copy saved
+    }
+
+    if not accepts_adjustments
+        and client.register.any((id, asset) => not client.books.adjustment(id, asset).is_zero()) {
+      fail Refusal {
+        message: "closing would book adjustments: see `handover adjustments`, and then add --accept",
+      }
+    }
+
+    var books = copy client.books
+    books.close(client.register, through)
+    before = client
+    json.encode(books).into_bytes()
+  })
+
+  before
+}
+
 fn books_path(folder: Path) -> Path { "{folder}/closed.json" }
 
 fn not_adopted() -> Refusal {

@@ -19,6 +19,7 @@ type Command =
   | schedule(client: cli.File, View)       // print the schedules
   | compare(client: cli.File, View)        // set the schedules beside the old module's
   | adjustments(client: cli.File, Format)  // propose adjustments for the first open period
+  | close(client: cli.File, Close)         // close more periods, with the new figures
 
 data Adopt {
   periods: Pattern,               // how the year is divided
@@ -37,6 +38,11 @@ data Format {
   csv: Bool,  // print CSV
 }
 
+data Close {
+  through: time.Date,  // the last day of the last period to close
+  accept: Bool,        // book the proposed adjustments
+}
+
 type Weekday = monday | tuesday | wednesday | thursday | friday | saturday | sunday
 
 Command is cli.Cli
@@ -49,6 +55,7 @@ Adopt is cli.Cli {
 }
 
 Format is cli.Cli
+Close is cli.Cli { through as "--through DATE" }
 View is cli.Cli { asset as "--asset ID", grouping as "--by" }
 
 // Returns what to print.
@@ -73,6 +80,12 @@ fn run(command: Command) -> Text {
       loaded = client.load(folder.path())
       proposed = reports.adjustments(loaded.books, loaded.register)
       if format.csv { proposed.csv() } else { describe_adjustments(proposed) }
+    }
+    :close(folder, options) => {
+      before = client.close(folder.path(), options.through, options.accept)
+        else return "{options.through} was already closed, so nothing changed.\n"
+      booked = reports.adjustments(before.books, before.register)
+      describe_adjustments(booked) + "Closed through {options.through}.\n"
     }
   }
 }

@@ -1,6 +1,8 @@
 // These tests run the real main, and the real C code, on a simulated machine.
 import csv
-import server/scenarios { CommandResult, read_file, run_command, write_file }
+import server/scenarios {
+  CommandResult, check_all_or_nothing, check_concurrent, read_file, run_command, write_file,
+}
 
 const assets = """
   asset,in_service,cost,final_value,life_months,method,rate
@@ -156,4 +158,58 @@ test "old rounding is proposed apart from what was entered late" with scenarios 
 
       """
   })
+}
+
+test "closing books the adjustments once, and only if they're accepted" with scenarios {
+  with_adopted_client(() => {
+    proposed = run_command("adjustments c").stdout
+    expect run_command("close c --through 2020-12-31") == refused(
+      "closing would book adjustments: see `handover adjustments`, and then add --accept"
+    )
+    expect run_command("close c --through 2020-12-31 --accept")
+      == CommandResult { stdout: "{proposed}Closed through 2020-12-31.\n" }
+    expect run_command("close c --through 2021-12-31")
+      == CommandResult { stdout: "No adjustments are needed.\nClosed through 2021-12-31.\n" }
+
+    saved = read_file("c/closed.json")
+    expect run_command("close c --through 2019-12-31")
+      == CommandResult { stdout: "2019-12-31 was already closed, so nothing changed.\n" }
+    expect run_command("close c --through 2921-12-31").exit_code == 1
+    expect read_file("c/closed.json") == saved
+  })
+}
+
+test "what's entered after a close can't reach the closed figures" with scenarios {
+  with_adopted_client(() => {
+    expect run_command("close c --through 2020-12-31 --accept").exit_code == 0
+    before = report("schedule c --asset lathe")
+
+    write_file("c/assets.csv", assets.replace("100.00,0.00", "100.00,20.00"))
+    write_file("c/events.csv", "{no_events}lathe,2018-06-01,revised_life,,48,\n")
+    expect report("schedule c --asset lathe")
+      == before + ["lathe FY2021 open 0.00 0.00 20.00 0.00 -40.00 0.00 20.00"]
+  })
+}
+
+const reads: List<Text> = ["schedule c"]
+
+test "whatever fails, the books are adopted in full or not at all" with scenarios {
+  with_client(() => check_all_or_nothing(adopt, reads: reads))
+}
+
+test "whatever fails, a close happens in full or not at all" with scenarios {
+  with_adopted_client(
+    () => check_all_or_nothing("close c --through 2020-12-31 --accept", reads: reads)
+  )
+}
+
+test "of two adoptions at once, one stands" with scenarios {
+  with_client(() => check_concurrent(adopt, adopt.replace("2019", "2018"), reads: reads))
+}
+
+test "two commands at once act as if one ran after the other" with scenarios {
+  commands = ["close c --through 2020-12-31 --accept", "close c --through 2021-12-31", "schedule c"]
+  with_adopted_client(
+    () => check_concurrent(commands[each(0..3)], commands[each(0..2)], reads: reads)
+  )
 }
