@@ -41,7 +41,21 @@ pub fn Books.missing_from(self, register: Register) -> Text? {
   none
 }
 
+spec fn rows_on_record(histories: Map<Text, History>, id: Str) -> [Row] {
+  if histories.get(id) is some(history) { history.closed } else { [] }
+}
+
+// The rows begin with the closed ones, and have no others in a closed period.
+spec fn continues(rows: [Row], closed: [Row], closed_through: Int) -> Bool {
+  rows.size >= closed.size
+    and rows[..closed.size] == closed
+    and every row in rows[closed.size..] { row.period > closed_through }
+}
+
 pub fn Books.schedule(self, id: Str, asset: Asset) -> List<Row> {
+  // The closed periods have the rows on record, whatever the asset's facts are now.
+  claim continues(result, rows_on_record(@histories, id), @closed_through)
+
   history = @history(id)
   history.closed + history.open_rows(@recalculate(asset), @closed_through)
 }
@@ -54,11 +68,35 @@ pub fn Books.adjustment(self, id: Str, asset: Asset) -> Adjustment {
 // Closes more periods with the figures that `schedule` gives, which books the adjustments.
 pub fn Books.close(edit self, register: Register, through: PeriodId) {
   require through > @closed_through
+  claim @closed_through == through and @calendar == old @calendar
+
+  // No closed figure is changed, dropped or added to, for any asset.
+  claim every id: Text {
+    continues(
+      rows_on_record(@histories, id),
+      rows_on_record(old @histories, id),
+      old @closed_through,
+    )
+  }
 
   var histories = copy @histories
   for id, asset in register {
-    closed = @schedule(id, asset).filter(row => row.period <= through)
-    histories[id] = History { closed, unbooked_rounding: 0, old_asset: @history(id).old_asset }
+    invariant every other: Text {
+      continues(
+        rows_on_record(histories, other),
+        rows_on_record(@histories, other),
+        @closed_through,
+      )
+    }
+
+    invariant every _, history in histories {
+      every row in history.closed { row.period <= through }
+    }
+
+    history = @history(id)
+    open = history.open_rows(@recalculate(asset), @closed_through)
+    closed = history.closed + open.filter(row => row.period <= through)
+    histories[id] = History { ..history, closed, unbooked_rounding: 0 }
   }
 
   @histories = histories

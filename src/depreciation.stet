@@ -47,7 +47,50 @@ type Progress {
   rows: List<Row> = [],
 }
 
+// The stated cost and each improvement up to a period, in cents.
+spec fn total_cost(stated: Int, events: [Event], period: Int) -> Int {
+  last = events.last() else return stated
+  before = total_cost(stated, events[..events.size - 1], period)
+  if last.period <= period and last.change is :improvement(amount) {
+    before + amount.units
+  } else {
+    before
+  }
+}
+
+// The stated final value less the share of each disposal up to a period, to the nearest cent.
+spec fn final_value(stated: Int, events: [Event], period: Int) -> Int {
+  last = events.last() else return stated
+  before = final_value(stated, events[..events.size - 1], period)
+  if last.period <= period and last.change is :disposal(share) {
+    share.exactly_leaves(before)
+  } else {
+    before
+  }
+}
+
+spec fn agrees(balance: Balance, asset: Asset, events: [Event], period: Int) -> Bool {
+  balance.cost.units == total_cost(asset.cost.units, events, period)
+    and balance.final_value.units == final_value(asset.final_value.units, events, period)
+}
+
+// The finished rows, and the balance from now on, are right for these events.
+spec fn Progress.agrees(self, asset: Asset, events: [Event]) -> Bool {
+  every row in @rows {
+    row.period < @period and agrees(row.balance, asset, events, row.period)
+  }
+    and every period: Int {
+      if period >= @period { agrees(@balance, asset, events, period) }
+    }
+}
+
 pub fn calculate(asset: Asset, period_months: PeriodMonths) -> List<Row> {
+  // A Balance adds up to its cost and keeps above its final value. These are the right two amounts.
+  claim every row in result { agrees(row.balance, asset, asset.events, row.period) }
+
+  // Nothing is left uncharged at the end.
+  claim result.last() is some(row) and row.balance.remaining == row.balance.final_value
+
   balance = Balance.bought(asset.cost, asset.final_value)
   var progress = Progress {
     balance,
@@ -56,8 +99,13 @@ pub fn calculate(asset: Asset, period_months: PeriodMonths) -> List<Row> {
     spread: Spread { amount: balance.chargeable(), from_age: 0 },
   }
 
-  for event in asset.events {
+  for at, event in asset.events {
+    invariant progress.agrees(asset, asset.events[..at])
+    invariant at == asset.events.size or progress.period <= asset.events[at].period
+
     while progress.period < event.period {
+      invariant progress.agrees(asset, asset.events[..at]) and progress.period <= event.period
+
       progress.finish_period(asset.declining_rate, period_months)
       progress.period += 1
     }
@@ -66,6 +114,8 @@ pub fn calculate(asset: Asset, period_months: PeriodMonths) -> List<Row> {
   }
 
   loop {
+    invariant progress.agrees(asset, asset.events)
+
     progress.finish_period(asset.declining_rate, period_months)
     if progress.balance.chargeable() == 0 { return take progress.rows }
     progress.period += 1

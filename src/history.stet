@@ -60,6 +60,12 @@ pub fn History.booked(self) -> Balance { @closed.last()?.balance else Balance.ze
 
 // `due` is the recalculated balance at the end of the closed periods.
 pub fn History.adjustment(self, due: Balance) -> Adjustment {
+  // The adjustment is the whole difference, with nothing hidden and nothing added.
+  claim @booked().cost + result.cost == due.cost
+  claim @booked().charged + result.rounding + result.catch_up == due.charged
+  claim @booked().disposed + result.disposed == due.disposed
+  claim @booked().remaining + result.remaining() == due.remaining
+
   booked = @booked()
   Adjustment {
     cost: due.cost - booked.cost,
@@ -71,6 +77,11 @@ pub fn History.adjustment(self, due: Balance) -> Adjustment {
 
 // The rows that follow the closed ones.
 pub fn History.open_rows(self, recalculated: [Row], closed_through: PeriodId) -> List<Row> {
+  claim every row in result { row.period > closed_through }
+
+  // Only the first open period has an adjustment.
+  claim every row in result { row.period == closed_through + 1 or recalculated.has(row) }
+
   adjustment = @adjustment(balance_at(recalculated, closed_through))
   if adjustment.is_zero() {
     return recalculated.filter(row => row.period > closed_through)

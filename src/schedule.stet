@@ -33,6 +33,9 @@ pub fn Movement.depreciation(self) -> Money { @charge + @rounding + @catch_up }
 pub fn movement(rows: [Row], first: PeriodId, last: PeriodId) -> Movement {
   require first <= last
 
+  // Each line of a report adds up.
+  claim result.opening + result.added == result.depreciation() + result.disposed + result.remaining
+
   (before, after) = (balance_at(rows, first - 1), balance_at(rows, last))
   within_span = rows[count_through(rows, first - 1)..count_through(rows, last)]
   rounding = within_span.sum(row => row.rounding)
