@@ -1,7 +1,7 @@
 // The record of a client's closed periods. Closed figures are read from here and never worked out
 // again, so nothing that's entered later can reach them.
 import json { Json }
-import ./depreciation { Asset }
+import ./depreciation { Asset, has_no_disposal }
 import ./history { Adjustment, History }
 import ./legacy { Calendar, PeriodId }
 import ./register { Register }
@@ -55,6 +55,16 @@ spec fn continues(rows: [Row], closed: [Row], closed_through: Int) -> Bool {
 pub fn Books.schedule(self, id: Str, asset: Asset) -> List<Row> {
   // The closed periods have the rows on record, whatever the asset's facts are now.
   claim continues(result, rows_on_record(@histories, id), @closed_through)
+
+  // An asset that's been bought and kept whole is never written below the final value that's stated
+  // for it, even by an adjustment.
+  claim if has_no_disposal(asset.events) {
+    every row in result {
+      if row.period > @closed_through and row.period >= asset.first_period {
+        row.balance.remaining >= asset.final_value
+      }
+    }
+  }
 
   history = @history(id)
   history.closed + history.open_rows(@recalculate(asset), @closed_through)

@@ -47,6 +47,10 @@ type Progress {
   rows: List<Row> = [],
 }
 
+pub spec fn has_no_disposal(events: [Event]) -> Bool {
+  every event in events { event.change is not :disposal(_) }
+}
+
 // The stated cost and each improvement up to a period, in cents.
 spec fn total_cost(stated: Int, events: [Event], period: Int) -> Int {
   last = events.last() else return stated
@@ -60,6 +64,8 @@ spec fn total_cost(stated: Int, events: [Event], period: Int) -> Int {
 
 // The stated final value less the share of each disposal up to a period, to the nearest cent.
 spec fn final_value(stated: Int, events: [Event], period: Int) -> Int {
+  claim if has_no_disposal(events) { result == stated }
+
   last = events.last() else return stated
   before = final_value(stated, events[..events.size - 1], period)
   if last.period <= period and last.change is :disposal(share) {
@@ -79,6 +85,7 @@ spec fn Progress.agrees(self, asset: Asset, events: [Event]) -> Bool {
   every row in @rows {
     row.period < @period and agrees(row.balance, asset, events, row.period)
   }
+    and (@rows.first()?.period else @period) == asset.first_period
     and every period: Int {
       if period >= @period { agrees(@balance, asset, events, period) }
     }
@@ -87,6 +94,8 @@ spec fn Progress.agrees(self, asset: Asset, events: [Event]) -> Bool {
 pub fn calculate(asset: Asset, period_months: PeriodMonths) -> List<Row> {
   // A Balance adds up to its cost and keeps above its final value. These are the right two amounts.
   claim every row in result { agrees(row.balance, asset, asset.events, row.period) }
+
+  claim result.first() is some(row) and row.period == asset.first_period
 
   // Nothing is left uncharged at the end.
   claim result.last() is some(row) and row.balance.remaining == row.balance.final_value

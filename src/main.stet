@@ -58,6 +58,9 @@ Format is cli.Cli
 Close is cli.Cli { through as "--through DATE" }
 View is cli.Cli { asset as "--asset ID", grouping as "--by" }
 
+// Nothing else writes a file.
+claim never uses files except [files.read, client.adopt, client.close]
+
 // Returns what to print.
 fn run(command: Command) -> Text {
   match command {
