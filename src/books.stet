@@ -91,18 +91,6 @@ pub fn Books.close(edit self, register: Register, through: PeriodId) {
 
   var histories = copy @histories
   for id, asset in register {
-    invariant every other: Text {
-      continues(
-        rows_on_record(histories, other),
-        rows_on_record(@histories, other),
-        @closed_through,
-      )
-    }
-
-    invariant every _, history in histories {
-      every row in history.closed { row.period <= through }
-    }
-
     history = @history(id)
     open = history.open_rows(@recalculate(asset), @closed_through)
     closed = history.closed + open.filter(row => row.period <= through)

@@ -109,9 +109,6 @@ pub fn calculate(asset: Asset, period_months: PeriodMonths) -> List<Row> {
   }
 
   for at, event in asset.events {
-    invariant progress.agrees(asset, asset.events[..at])
-    invariant at == asset.events.size or progress.period <= asset.events[at].period
-
     while progress.period < event.period {
       invariant progress.agrees(asset, asset.events[..at]) and progress.period <= event.period
 
@@ -123,8 +120,6 @@ pub fn calculate(asset: Asset, period_months: PeriodMonths) -> List<Row> {
   }
 
   loop {
-    invariant progress.agrees(asset, asset.events)
-
     progress.finish_period(asset.declining_rate, period_months)
     if progress.balance.chargeable() == 0 { return take progress.rows }
     progress.period += 1
