@@ -59,7 +59,9 @@ pub fn close(folder: Path, last_day: time.Date, accepts_adjustments: Bool) -> Cl
 fn books_path(folder: Path) -> Path { "{folder}/closed.json" }
 
 fn not_adopted() -> Refusal {
-  Refusal { message: "that folder has no closed.json, so begin with `handover adopt`" }
+  Refusal {
+    message: "that folder has no closed.json: restore it, or for a new client run `handover adopt`",
+  }
 }
 
 fn decode_books(saved: [u8]) -> Books {

@@ -74,8 +74,9 @@ test "the schedule follows the client's own calendar" with scenarios {
 
 test "adopting needs the exact end of a past period, and happens once" with scenarios {
   with_client(() => {
-    expect run_command("schedule c")
-      == refused("that folder has no closed.json, so begin with `handover adopt`")
+    expect run_command("schedule c") == refused(
+      "that folder has no closed.json: restore it, or for a new client run `handover adopt`"
+    )
     expect run_command(adopt.replace("2019-12-31", "2019-12-30"))
       == refused("2019-12-30 doesn't end a period: it's in 2019-01-01 to 2019-12-31")
     expect run_command(adopt.replace("2019", "2919"))
