@@ -18,3 +18,33 @@
 4. Every difference from the closed figures is shown to me as an adjustment in the first open
    period, and is booked once. Old rounding is shown apart from the rest.
 5. A date is in the same accounting period that the old module put it in.
+
+## Other rules
+- The period of purchase has a whole charge. An event takes effect at the start of its period, so
+  what's disposed of has no charge in that period.
+- Equal charges round their running total to the nearest cent, with halves up, so they may differ by
+  a cent. A life that ends inside a period has a smaller last charge.
+- A declining charge is the period's part of the yearly rate, on the value remaining. The equal
+  charge over the life that's left is used when it's more, so the asset reaches its final value.
+- An event leaves earlier charges alone, and spreads what's left over the life that's left. If no
+  life is left, as for an improvement to a worn-out asset with no revised life, it's charged at once.
+- Events go in order of date. On one day disposals come first, and otherwise the file's order holds.
+  An event before the asset is in service, or after all of it is disposed of, is refused.
+- The value disposed of is book value. Proceeds, and the gain or loss on a sale, aren't handled.
+- A correction to assets.csv applies from the asset's start, so it's caught up. To change a life from
+  now on, enter a `revised_life`.
+- An asset with closed figures has to stay in assets.csv, under the same id, in the same case. To
+  reverse one that was entered by mistake, set its cost and final value to 0, and remove its events.
+- The old rounding is measured once, by `adopt`, on the facts that the old module knew. It's proposed
+  even for an asset that's gone, where it moves cents between depreciation and value disposed of.
+- `compare` shows the old schedule as it stood at `adopt`, so an asset that's entered later has none.
+  Its new charge includes the adjustments, which `schedule` shows apart from the charge.
+- A period in which nothing moves has no line. A financial year is named for the year in which it
+  ends, and a period by its last day.
+- If the year ends on the last day of a month (or on 28 February), so does every period. A 4-4-5 year
+  ends on the last `--week-end` on or before `--year-end`. Its last period takes any 53rd week, and
+  each period counts as one month.
+- `--through` has to be the last day of a period, and no later than today in UTC. Closing a closed
+  period again changes nothing, and no period can be reopened.
+- A client's total cost is at most 9,999,999,999,999.99, which is the 15 digits that a spreadsheet
+  keeps. A yearly rate is at most 1,200%, and the old module knows the financial years 1000 to 9999.
