@@ -5,7 +5,7 @@ import ./depreciation { Asset, has_no_disposal }
 import ./history { Adjustment, History }
 import ./legacy { Calendar, PeriodId }
 import ./register { Register }
-import ./schedule { Row, balance_at }
+import ./schedule { Row, ascends, balance_at }
 
 pub type Books {
   pub readonly calendar: Calendar,
@@ -53,6 +53,8 @@ spec fn continues(rows: [Row], closed: [Row], closed_through: Int) -> Bool {
 }
 
 pub fn Books.schedule(self, id: Str, asset: Asset) -> List<Row> {
+  claim ascends(result)
+
   // The closed periods have the rows on record, whatever the asset's facts are now.
   claim continues(result, rows_on_record(@histories, id), @closed_through)
 

@@ -3,7 +3,7 @@
 import ./balance { Balance, Share }
 import ./legacy { LifeMonths, PeriodId }
 import ./money { Amount, Rate }
-import ./schedule { Row }
+import ./schedule { Row, ascends }
 
 pub type PeriodMonths = Int where 1 <= it <= 12
 
@@ -85,6 +85,7 @@ spec fn Progress.agrees(self, asset: Asset, events: [Event]) -> Bool {
   every row in @rows {
     row.period < @period and agrees(row.balance, asset, events, row.period)
   }
+    and ascends(@rows)
     and (@rows.first()?.period else @period) == asset.first_period
     and every period: Int {
       if period >= @period { agrees(@balance, asset, events, period) }
@@ -95,6 +96,7 @@ pub fn calculate(asset: Asset, period_months: PeriodMonths) -> List<Row> {
   // A Balance adds up to its cost and keeps above its final value. These are the right two amounts.
   claim every row in result { agrees(row.balance, asset, asset.events, row.period) }
 
+  claim ascends(result)
   claim result.first() is some(row) and row.period == asset.first_period
 
   // Nothing is left uncharged at the end.

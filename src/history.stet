@@ -7,7 +7,7 @@ import ./depreciation { Asset }
 import ./legacy { OldAsset, Pattern, PeriodId }
 import ./money { CatchUp, Difference, Money }
 import ./old_schedule
-import ./schedule { Row, balance_at, is_in_order }
+import ./schedule { Row, ascends, balance_at, is_in_order }
 
 pub data History {
   closed: List<Row> = [],
@@ -77,6 +77,8 @@ pub fn History.adjustment(self, due: Balance) -> Adjustment {
 
 // The rows that follow the closed ones.
 pub fn History.open_rows(self, recalculated: [Row], closed_through: PeriodId) -> List<Row> {
+  proved require ascends(recalculated)
+  claim ascends(result)
   claim every row in result { row.period > closed_through }
 
   // Only the first open period has an adjustment.
