@@ -3,7 +3,7 @@
 import ./balance { Balance, Share }
 import ./legacy { LifeMonths, PeriodId }
 import ./money { Amount, Rate }
-import ./schedule { Row, ascends }
+import ./schedule { Row, ascends, standing }
 
 pub type PeriodMonths = Int where 1 <= it <= 12
 
@@ -63,7 +63,7 @@ spec fn total_cost(stated: Int, events: [Event], period: Int) -> Int {
 }
 
 // The stated final value less the share of each disposal up to a period, to the nearest cent.
-spec fn final_value(stated: Int, events: [Event], period: Int) -> Int {
+pub spec fn final_value(stated: Int, events: [Event], period: Int) -> Int {
   claim if has_no_disposal(events) { result == stated }
 
   last = events.last() else return stated
@@ -87,6 +87,9 @@ spec fn Progress.agrees(self, asset: Asset, events: [Event]) -> Bool {
   }
     and ascends(@rows)
     and (@rows.first()?.period else @period) == asset.first_period
+    and every period in asset.first_period..@period {
+      agrees(standing(@rows, period), asset, events, period)
+    }
     and every period: Int {
       if period >= @period { agrees(@balance, asset, events, period) }
     }
@@ -95,6 +98,13 @@ spec fn Progress.agrees(self, asset: Asset, events: [Event]) -> Bool {
 pub fn calculate(asset: Asset, period_months: PeriodMonths) -> List<Row> {
   // A Balance adds up to its cost and keeps above its final value. These are the right two amounts.
   claim every row in result { agrees(row.balance, asset, asset.events, row.period) }
+
+  // That holds in the periods with no row too, so no event is passed over.
+  claim every period: Int {
+    if period >= asset.first_period {
+      agrees(standing(result, period), asset, asset.events, period)
+    }
+  }
 
   claim ascends(result)
   claim result.first() is some(row) and row.period == asset.first_period
@@ -111,6 +121,8 @@ pub fn calculate(asset: Asset, period_months: PeriodMonths) -> List<Row> {
   }
 
   for at, event in asset.events {
+    invariant progress.agrees(asset, asset.events[..at])
+
     while progress.period < event.period {
       invariant progress.agrees(asset, asset.events[..at]) and progress.period <= event.period
 
@@ -122,6 +134,8 @@ pub fn calculate(asset: Asset, period_months: PeriodMonths) -> List<Row> {
   }
 
   loop {
+    invariant progress.agrees(asset, asset.events)
+
     progress.finish_period(asset.declining_rate, period_months)
     if progress.balance.chargeable() == 0 { return take progress.rows }
     progress.period += 1
@@ -140,6 +154,11 @@ fn Progress.apply(edit self, change: Change) {
 }
 
 fn Progress.finish_period(edit self, declining_rate: Rate?, period_months: PeriodMonths) {
+  proved require every row in @rows { row.period < @period }
+  claim every period: Int {
+    standing(@rows, period) == if period < @period { standing(old @rows, period) } else { @balance }
+  }
+
   @age += period_months
   equal = @equal_charge()
   declining = declining_charge(@balance, declining_rate, period_months)
