@@ -66,5 +66,10 @@ fn Share.leaves(self, amount: Amount) -> Amount {
 }
 
 pub spec fn Share.exactly_leaves(self, cents: Int) -> Int {
+  // What's taken is within half a cent of the share.
+  claim if cents >= 0 {
+    2 * ((cents - result) * @whole - cents * @part).abs() <= @whole
+  }
+
   (2 * cents * (@whole - @part) + @whole) / (2 * @whole)
 }

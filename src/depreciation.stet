@@ -80,6 +80,61 @@ spec fn agrees(balance: Balance, asset: Asset, events: [Event], period: Int) -> 
     and balance.final_value.units == final_value(asset.final_value.units, events, period)
 }
 
+// The value that's still held, and the value that's been disposed of, in cents.
+spec data Split { held: Int, disposed: Int }
+
+// Takes a value through one period's events. A disposal takes its share of what's held just then.
+spec fn after_events(opening: Int, events: [Event], period: Int) -> Split {
+  claim if every event in events { event.period != period } { result.held == opening }
+  claim has_disposal_in(events, period) or result.disposed == 0
+
+  last = events.last() else return Split { held: opening, disposed: 0 }
+  before = after_events(opening, events[..events.size - 1], period)
+  if last.period != period { return before }
+
+  match last.change {
+    :improvement(amount) => Split { ..before, held: before.held + amount.units }
+    :revised_life(_) => before
+    :disposal(share) => {
+      held = share.exactly_leaves(before.held)
+      Split { held, disposed: before.disposed + before.held - held }
+    }
+  }
+}
+
+pub spec fn has_disposal_in(events: [Event], period: Int) -> Bool {
+  any event in events { event.period == period and event.change is :disposal(_) }
+}
+
+// From the end of one period to the end of the next, each disposal takes its share and nothing else
+// is disposed of. Nor is the charge negative.
+pub spec fn moves_by(
+  from: Balance,
+  to: Balance,
+  asset: Asset,
+  events: [Event],
+  period: Int,
+) -> Bool {
+  to.disposed.units == from.disposed.units + before_charge(from, asset, events, period).disposed
+    and to.charged >= from.charged
+}
+
+spec fn before_charge(from: Balance, asset: Asset, events: [Event], period: Int) -> Split {
+  opening = if period == asset.first_period { asset.cost } else { from.remaining }
+  after_events(opening.units, events, period)
+}
+
+// The finished periods moved as these events say, and the present one lacks only its charge.
+spec fn Progress.has_moved_by(self, asset: Asset, events: [Event]) -> Bool {
+  from = standing(@rows, @period - 1)
+  every event in events { event.period <= @period }
+    and every period in asset.first_period..@period {
+      moves_by(standing(@rows, period - 1), standing(@rows, period), asset, events, period)
+    }
+    and moves_by(from, @balance, asset, events, @period)
+    and @balance.remaining.units == before_charge(from, asset, events, @period).held
+}
+
 // The finished rows, and the balance from now on, are right for these events.
 spec fn Progress.agrees(self, asset: Asset, events: [Event]) -> Bool {
   every row in @rows {
@@ -106,6 +161,13 @@ pub fn calculate(asset: Asset, period_months: PeriodMonths) -> List<Row> {
     }
   }
 
+  // Value is disposed of only by a disposal, and by its share.
+  claim every period: Int {
+    if period >= asset.first_period {
+      moves_by(standing(result, period - 1), standing(result, period), asset, asset.events, period)
+    }
+  }
+
   claim ascends(result)
   claim result.first() is some(row) and row.period == asset.first_period
 
@@ -122,9 +184,11 @@ pub fn calculate(asset: Asset, period_months: PeriodMonths) -> List<Row> {
 
   for at, event in asset.events {
     invariant progress.agrees(asset, asset.events[..at])
+    invariant progress.has_moved_by(asset, asset.events[..at])
 
     while progress.period < event.period {
       invariant progress.agrees(asset, asset.events[..at]) and progress.period <= event.period
+      invariant progress.has_moved_by(asset, asset.events[..at])
 
       progress.finish_period(asset.declining_rate, period_months)
       progress.period += 1
@@ -135,6 +199,7 @@ pub fn calculate(asset: Asset, period_months: PeriodMonths) -> List<Row> {
 
   loop {
     invariant progress.agrees(asset, asset.events)
+    invariant progress.has_moved_by(asset, asset.events)
 
     progress.finish_period(asset.declining_rate, period_months)
     if progress.balance.chargeable() == 0 { return take progress.rows }
