@@ -33,6 +33,14 @@ pub fn Balance.bought(cost: Amount, final_value: Amount) -> Balance {
   Balance { cost, remaining: cost, final_value }
 }
 
+// The amounts that a report shows are the same. The final value isn't one of them.
+pub spec fn Balance.shows_as(self, other: Balance) -> Bool {
+  @cost == other.cost
+    and @charged == other.charged
+    and @disposed == other.disposed
+    and @remaining == other.remaining
+}
+
 // The most that can still be charged.
 pub fn Balance.chargeable(self) -> Amount { @remaining - @final_value }
 

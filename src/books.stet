@@ -2,10 +2,10 @@
 // again, so nothing that's entered later can reach them.
 import json { Json }
 import ./depreciation { Asset, has_no_disposal }
-import ./history { Adjustment, History }
+import ./history { Adjustment, History, open_periods_agree, tracks }
 import ./legacy { Calendar, PeriodId }
 import ./register { Register }
-import ./schedule { Row, ascends, balance_at }
+import ./schedule { Row, ascends, balance_at, later_rows_are_ignored, standing }
 
 pub type Books {
   pub readonly calendar: Calendar,
@@ -58,6 +58,25 @@ pub fn Books.schedule(self, id: Str, asset: Asset) -> List<Row> {
   // The closed periods have the rows on record, whatever the asset's facts are now.
   claim continues(result, rows_on_record(@histories, id), @closed_through)
 
+  // Every open period ends at its recalculated balance, whether or not it has a row.
+  spec recalculated = depreciation.calculate(asset, @calendar.pattern.months)
+  claim every period: Int {
+    if period > @closed_through {
+      standing(result, period).shows_as(standing(recalculated, period))
+    }
+  }
+
+  // The first open period shows the adjustment that's proposed, and no later one shows any.
+  spec proposed = @adjustment(id, asset)
+  claim proposed.is_zero() or any row in result { row.period == @closed_through + 1 }
+  claim every row in result {
+    if row.period == @closed_through + 1 {
+      row.rounding == proposed.rounding and row.catch_up == proposed.catch_up
+    } else if row.period > @closed_through {
+      row.rounding == 0 and row.catch_up == 0
+    }
+  }
+
   // An asset that's been bought and kept whole is never written below the final value that's stated
   // for it, even by an adjustment.
   claim if has_no_disposal(asset.events) {
@@ -69,11 +88,29 @@ pub fn Books.schedule(self, id: Str, asset: Asset) -> List<Row> {
   }
 
   history = @history(id)
-  history.closed + history.open_rows(@recalculate(asset), @closed_through)
+  open = history.open_rows(@recalculate(asset), @closed_through)
+  spec rows = history.closed + open
+  proof later_rows_are_ignored(history.closed, open, @closed_through)
+  prove ascends(rows) and tracks(rows, recalculated, @closed_through)
+  prove every period: Int {
+    if period > @closed_through {
+      standing(rows, period).shows_as(standing(recalculated, period))
+    }
+  } by {
+    open_periods_agree(rows, recalculated, @closed_through, period)
+  }
+
+  history.closed + open
 }
 
 // What the first open period has to take up for this asset.
 pub fn Books.adjustment(self, id: Str, asset: Asset) -> Adjustment {
+  claim result.leads(
+    standing(rows_on_record(@histories, id), @closed_through),
+    standing(depreciation.calculate(asset, @calendar.pattern.months), @closed_through),
+  )
+  claim result.rounding == (@histories.get(id)?.unbooked_rounding else 0)
+
   @history(id).adjustment(balance_at(@recalculate(asset), @closed_through))
 }
 

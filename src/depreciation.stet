@@ -168,6 +168,7 @@ pub fn calculate(asset: Asset, period_months: PeriodMonths) -> List<Row> {
     }
   }
 
+  claim every row in result { row.rounding == 0 and row.catch_up == 0 }
   claim ascends(result)
   claim result.first() is some(row) and row.period == asset.first_period
 

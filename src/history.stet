@@ -7,7 +7,7 @@ import ./depreciation { Asset }
 import ./legacy { OldAsset, Pattern, PeriodId }
 import ./money { CatchUp, Difference, Money }
 import ./old_schedule
-import ./schedule { Row, ascends, balance_at, is_in_order }
+import ./schedule { Row, ascends, balance_at, is_in_order, standing, standing_follows_rows }
 
 pub data History {
   closed: List<Row> = [],
@@ -29,6 +29,14 @@ pub fn Adjustment.is_zero(self) -> Bool { self == Adjustment {} }
 
 // The change in the value remaining.
 pub fn Adjustment.remaining(self) -> Money { @cost - @rounding - @catch_up - @disposed }
+
+// The adjustment is the whole difference, with nothing hidden and nothing added.
+pub spec fn Adjustment.leads(self, from: Balance, to: Balance) -> Bool {
+  from.cost + @cost == to.cost
+    and from.charged + @rounding + @catch_up == to.charged
+    and from.disposed + @disposed == to.disposed
+    and from.remaining + @remaining() == to.remaining
+}
 
 // Takes over the old module's figures for the closed periods. Its rounding is measured on just the
 // facts that it knew, so that the effect of an improvement isn't passed off as rounding.
@@ -60,11 +68,8 @@ pub fn History.booked(self) -> Balance { @closed.last()?.balance else Balance.ze
 
 // `due` is the recalculated balance at the end of the closed periods.
 pub fn History.adjustment(self, due: Balance) -> Adjustment {
-  // The adjustment is the whole difference, with nothing hidden and nothing added.
-  claim @booked().cost + result.cost == due.cost
-  claim @booked().charged + result.rounding + result.catch_up == due.charged
-  claim @booked().disposed + result.disposed == due.disposed
-  claim @booked().remaining + result.remaining() == due.remaining
+  claim result.leads(@booked(), due)
+  claim result.rounding == @unbooked_rounding
 
   booked = @booked()
   Adjustment {
@@ -75,6 +80,16 @@ pub fn History.adjustment(self, due: Balance) -> Adjustment {
   }
 }
 
+// Each open row has its period's recalculated balance, and no recalculated row is left out.
+pub spec fn tracks(rows: [Row], recalculated: [Row], closed_through: Int) -> Bool {
+  every row in rows {
+    row.period <= closed_through or row.balance == standing(recalculated, row.period)
+  }
+    and every due in recalculated {
+      due.period <= closed_through or any row in rows { row.period == due.period }
+    }
+}
+
 // The rows that follow the closed ones.
 pub fn History.open_rows(self, recalculated: [Row], closed_through: PeriodId) -> List<Row> {
   proved require ascends(recalculated)
@@ -83,6 +98,8 @@ pub fn History.open_rows(self, recalculated: [Row], closed_through: PeriodId) ->
 
   // Only the first open period has an adjustment.
   claim every row in result { row.period == closed_through + 1 or recalculated.has(row) }
+
+  claim tracks(result, recalculated, closed_through)
 
   adjustment = @adjustment(balance_at(recalculated, closed_through))
   if adjustment.is_zero() {
@@ -100,4 +117,25 @@ pub fn History.open_rows(self, recalculated: [Row], closed_through: PeriodId) ->
   ]
   rows.append(recalculated.filter(row => row.period > first_open))
   rows
+}
+
+// Once the first open period has taken up any difference, the periods that have no row agree too.
+pub proof fn open_periods_agree(
+  rows: [Row],
+  recalculated: [Row],
+  closed_through: Int,
+  period: Int,
+) {
+  require ascends(rows), ascends(recalculated), tracks(rows, recalculated, closed_through)
+  require standing(rows, closed_through).shows_as(standing(recalculated, closed_through))
+    or any row in rows { row.period == closed_through + 1 }
+  require period > closed_through
+  decreases period - closed_through
+  claim standing(rows, period).shows_as(standing(recalculated, period))
+
+  standing_follows_rows(rows, period)
+  standing_follows_rows(recalculated, period)
+  if period > closed_through + 1 {
+    open_periods_agree(rows, recalculated, closed_through, period - 1)
+  }
 }

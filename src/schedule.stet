@@ -112,3 +112,19 @@ proof fn filter_keeps_run(rows: [Row], start: Int, end: Int, passes: fn(Row) -> 
   filter_all(rows[start..end], passes)
   filter_none(rows[end..], passes)
 }
+
+// A period ends at its row's balance, or if it has no row, where the period before it did.
+pub proof fn standing_follows_rows(rows: [Row], period: Int) {
+  require ascends(rows)
+  claim every row in rows {
+    row.period != period or standing(rows, period) == row.balance
+  }
+
+  claim (any row in rows { row.period == period })
+    or standing(rows, period) == standing(rows, period - 1)
+}
+
+pub proof fn later_rows_are_ignored(rows: [Row], later: [Row], period: Int) {
+  require every row in later { row.period > period }
+  claim standing(rows + later, period) == standing(rows, period)
+}
