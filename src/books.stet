@@ -1,7 +1,7 @@
 // The record of a client's closed periods. Closed figures are read from here and never worked out
 // again, so nothing that's entered later can reach them.
 import json { Json }
-import ./depreciation { Asset, has_no_disposal }
+import ./depreciation { Asset, final_value, has_no_disposal }
 import ./history { Adjustment, History, open_periods_agree, tracks }
 import ./legacy { Calendar, PeriodId }
 import ./register { Register }
@@ -87,6 +87,19 @@ pub fn Books.schedule(self, id: Str, asset: Asset) -> List<Row> {
     }
   }
 
+  // After a partial disposal, the limit is the share of that value that's still held.
+  claim every period: Int {
+    if period > @closed_through and period >= asset.first_period {
+      standing(result, period).remaining.units
+        >= final_value(asset.final_value.units, asset.events, period)
+    }
+  }
+
+  // The schedule ends exactly at that limit.
+  spec end = Int.max_value()
+  claim standing(result, end).remaining.units
+    == final_value(asset.final_value.units, asset.events, end)
+
   history = @history(id)
   open = history.open_rows(@recalculate(asset), @closed_through)
   spec rows = history.closed + open
@@ -98,6 +111,14 @@ pub fn Books.schedule(self, id: Str, asset: Asset) -> List<Row> {
     }
   } by {
     open_periods_agree(rows, recalculated, @closed_through, period)
+  }
+
+  // This keeps the search short.
+  prove every period: Int {
+    if period >= asset.first_period {
+      standing(recalculated, period).remaining.units
+        >= final_value(asset.final_value.units, asset.events, period)
+    }
   }
 
   history.closed + open
