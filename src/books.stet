@@ -5,7 +5,9 @@ import ./depreciation { Asset, final_value, has_no_disposal }
 import ./history { Adjustment, History, open_periods_agree, tracks }
 import ./legacy { Calendar, PeriodId }
 import ./register { Register }
-import ./schedule { Row, ascends, balance_at, later_rows_are_ignored, standing }
+import ./schedule {
+  Row, ascends, balance_at, dropped_rows_are_ignored, later_rows_are_ignored, standing,
+}
 
 pub type Books {
   pub readonly calendar: Calendar,
@@ -149,16 +151,56 @@ pub fn Books.close(edit self, register: Register, through: PeriodId) {
     )
   }
 
+  // What goes on record is just what `schedule` showed for those periods.
+  claim every id, asset in register {
+    rows_on_record(@histories, id)
+      == (old self).schedule(id, asset).filter(row => row.period <= through)
+  }
+
+  // An adjustment is booked once: on the same facts, no other is proposed.
+  claim every id, asset in register { @adjustment(id, asset).is_zero() }
+
+  // No other asset is touched, and `compare` keeps the same old schedules.
+  claim every id: Text {
+    register.has(id) or @histories.get(id) == (old @histories).get(id)
+  }
+
+  claim every id: Text { @history(id).old_asset == (old self).history(id).old_asset }
+
   var histories = copy @histories
   for id, asset in register {
-    history = @history(id)
-    open = history.open_rows(@recalculate(asset), @closed_through)
-    closed = history.closed + open.filter(row => row.period <= through)
-    histories[id] = History { ..history, closed, unbooked_rounding: 0 }
+    invariant every key: Text {
+      if register.get(key) is some(listed) and not _rest.has(key) {
+        @history_through(key, listed, through) returns _
+          and histories.get(key) == @history_through(key, listed, through)
+      } else {
+        histories.get(key) == @histories.get(key)
+      }
+    }
+
+    histories[id] = @history_through(id, asset, through)
   }
 
   @histories = histories
   @closed_through = through
+}
+
+// An asset's history once the periods up to `through` are closed.
+fn Books.history_through(self, id: Str, asset: Asset, through: PeriodId) -> History {
+  require through > @closed_through
+  claim result.closed == @schedule(id, asset).filter(row => row.period <= through)
+  claim continues(result.closed, rows_on_record(@histories, id), @closed_through)
+  claim standing(result.closed, through).shows_as(standing(@recalculate(asset), through))
+  claim result.unbooked_rounding == 0 and result.old_asset == @history(id).old_asset
+
+  history = @history(id)
+  rows = @schedule(id, asset)
+  spec open = rows[history.closed.size..]
+  prove rows == history.closed + open
+  proof filter_join(history.closed, open, row => row.period <= through)
+  proof filter_all(history.closed, row => row.period <= through)
+  proof dropped_rows_are_ignored(rows, through)
+  History { ..history, closed: rows.filter(row => row.period <= through), unbooked_rounding: 0 }
 }
 
 fn Books.recalculate(self, asset: Asset) -> List<Row> {

@@ -128,3 +128,10 @@ pub proof fn later_rows_are_ignored(rows: [Row], later: [Row], period: Int) {
   require every row in later { row.period > period }
   claim standing(rows + later, period) == standing(rows, period)
 }
+
+pub proof fn dropped_rows_are_ignored(rows: [Row], through: Int) {
+  claim every period: Int {
+    period > through
+      or standing(rows.filter(row => row.period <= through), period) == standing(rows, period)
+  }
+}
