@@ -23,6 +23,22 @@ pub Books is Json { is_saved = true }
 
 // Closes the periods up to `through` with the old module's figures.
 pub fn Books.adopt(register: Register, calendar: Calendar, through: PeriodId) -> Books {
+  claim if succeeds {
+    result.calendar == calendar and result.closed_through == through
+  }
+
+  // Every asset's old figures go on record, and no others do.
+  claim if succeeds {
+    every id, asset in register {
+      result.histories.get(id) is some(history)
+        and history.is_adopted(asset, calendar.pattern, through)
+    }
+  }
+
+  claim if succeeds {
+    every id, _ in result.histories { register.has(id) }
+  }
+
   var histories = Map<Text, History>()
   for id, asset in register {
     histories[id] = History.adopt(asset, calendar.pattern, through)

@@ -4,10 +4,12 @@
 // difference between the two lands in the first open period, and nowhere else.
 import ./balance { Balance }
 import ./depreciation { Asset }
-import ./legacy { OldAsset, Pattern, PeriodId }
+import ./legacy { Legacy, OldAsset, OldEntry, Pattern, PeriodId }
 import ./money { CatchUp, Difference, Money }
 import ./old_schedule
-import ./schedule { Row, ascends, balance_at, is_in_order, standing, standing_follows_rows }
+import ./schedule {
+  Row, ascends, balance_at, dropped_rows_are_ignored, is_in_order, standing, standing_follows_rows,
+}
 
 pub data History {
   closed: List<Row> = [],
@@ -38,9 +40,34 @@ pub spec fn Adjustment.leads(self, from: Balance, to: Balance) -> Bool {
     and from.remaining + @remaining() == to.remaining
 }
 
+// The old module is told the stated facts, and of the events only a whole disposal.
+pub spec fn is_known_as(asset: Asset, known: OldAsset) -> Bool {
+  known.first_period == asset.first_period
+    and known.cost == asset.cost
+    and known.final_value == asset.final_value
+    and known.life_months == asset.life_months
+    and known.declining_rate == asset.declining_rate
+    and known.sold_in
+      == asset.events.first_where(
+        event => event.change is :disposal(share) and share.part == share.whole
+      )?.period
+}
+
+// The history has just what the old module answered for this asset, up to `through`.
+pub spec fn History.is_adopted(self, asset: Asset, pattern: Pattern, through: Int) -> Bool {
+  any Legacy.charges(asked_pattern, known) returned entries {
+    asked_pattern == pattern
+      and is_known_as(asset, known)
+      and @old_asset == known
+      and old_schedule.records(@closed, known, entries, through)
+  }
+}
+
 // Takes over the old module's figures for the closed periods. Its rounding is measured on just the
 // facts that it knew, so that the effect of an improvement isn't passed off as rounding.
 pub fn History.adopt(asset: Asset, pattern: Pattern, closed_through: PeriodId) -> History {
+  claim if succeeds { result.is_adopted(asset, pattern, closed_through) }
+
   sale =
     asset.events.first_where(event => event.change is :disposal(share) and share.is_everything())
   old_asset = OldAsset {
@@ -55,6 +82,7 @@ pub fn History.adopt(asset: Asset, pattern: Pattern, closed_through: PeriodId) -
   old_rows = old_schedule.calculate(pattern, old_asset)
   as_known = Asset { ..asset, events: if sale is some(event) { [event] } else { [] } }
   new_rows = depreciation.calculate(as_known, pattern.months)
+  proof dropped_rows_are_ignored(old_rows, closed_through)
   History {
     closed: old_rows.filter(row => row.period <= closed_through),
     unbooked_rounding: balance_at(new_rows, closed_through).charged

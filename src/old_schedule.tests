@@ -24,3 +24,8 @@ test "a charge below the final value, or a disposal that didn't happen, is refus
   ])
   expect calculate(:yearly, lathe) fails BadOldFigures {}
 }
+
+test "an old schedule with no periods is refused, since it would lose the cost" {
+  Legacy.charges.answer_next([])
+  expect calculate(:yearly, lathe) fails BadOldFigures {}
+}
