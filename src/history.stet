@@ -3,7 +3,7 @@
 // The closed rows are kept as they are, and the open rows have the recalculated balances. So any
 // difference between the two lands in the first open period, and nowhere else.
 import ./balance { Balance }
-import ./depreciation { Asset }
+import ./depreciation { Asset, Event }
 import ./legacy { Legacy, OldAsset, OldEntry, Pattern, PeriodId }
 import ./money { CatchUp, Difference, Money }
 import ./old_schedule
@@ -68,20 +68,24 @@ pub spec fn History.is_adopted(self, asset: Asset, pattern: Pattern, through: In
 pub fn History.adopt(asset: Asset, pattern: Pattern, closed_through: PeriodId) -> History {
   claim if succeeds { result.is_adopted(asset, pattern, closed_through) }
 
-  sale =
-    asset.events.first_where(event => event.change is :disposal(share) and share.is_everything())
+  // On the facts that the old module knew, all of the difference is rounding. So none of it is
+  // called catch-up, and nothing that it didn't know is called rounding.
+  claim if succeeds {
+    result.booked().charged + result.unbooked_rounding
+      == standing(depreciation.calculate(as_known(asset), pattern.months), closed_through).charged
+  }
+
   old_asset = OldAsset {
     first_period: asset.first_period,
     cost: asset.cost,
     final_value: asset.final_value,
     life_months: asset.life_months,
     declining_rate: asset.declining_rate,
-    sold_in: sale?.period,
+    sold_in: whole_disposal(asset)?.period,
   }
 
   old_rows = old_schedule.calculate(pattern, old_asset)
-  as_known = Asset { ..asset, events: if sale is some(event) { [event] } else { [] } }
-  new_rows = depreciation.calculate(as_known, pattern.months)
+  new_rows = depreciation.calculate(as_known(asset), pattern.months)
   proof dropped_rows_are_ignored(old_rows, closed_through)
   History {
     closed: old_rows.filter(row => row.period <= closed_through),
@@ -89,6 +93,20 @@ pub fn History.adopt(asset: Asset, pattern: Pattern, closed_through: PeriodId) -
       - balance_at(old_rows, closed_through).charged,
     old_asset,
   }
+}
+
+fn whole_disposal(asset: Asset) -> Event? {
+  asset.events.first_where(event => event.is_whole_disposal())
+}
+
+// The asset without the events that the old module never saw.
+fn as_known(asset: Asset) -> Asset {
+  claim every known: OldAsset { is_known_as(result, known) == is_known_as(asset, known) }
+  claim every event in result.events {
+    event.change is :disposal(share) and share.part == share.whole
+  }
+
+  Asset { ..asset, events: if whole_disposal(asset) is some(sale) { [sale] } else { [] } }
 }
 
 // The balance at the end of the closed periods.
