@@ -18,6 +18,7 @@ pub type Books {
   claim every _, history in @histories {
     every row in history.closed { row.period <= @closed_through }
   }
+  claim every method { @keeps(old self) }
 
 pub Books is Json { is_saved = true }
 
@@ -50,8 +51,15 @@ pub fn Books.adopt(register: Register, calendar: Calendar, through: PeriodId) ->
 // An asset that's new since the last close has an empty history.
 pub fn Books.history(self, id: Str) -> History { @histories.get(id) else History {} }
 
+// The reports go through the register, so an asset that it left out would lose its closed figures.
+pub spec fn Books.is_covered_by(self, register: Register) -> Bool {
+  every id, history in @histories { history.closed.size == 0 or register.has(id) }
+}
+
 // Finds an asset that has closed figures and is no longer listed, as after a mistyped id.
 pub fn Books.missing_from(self, register: Register) -> Text? {
+  claim (result is none) == @is_covered_by(register)
+
   for id, history in @histories {
     if not history.closed.is_empty() and not register.has(id) { return id }
   }
@@ -68,6 +76,17 @@ spec fn continues(rows: [Row], closed: [Row], closed_through: Int) -> Bool {
   rows.size >= closed.size
     and rows[..closed.size] == closed
     and every row in rows[closed.size..] { row.period > closed_through }
+}
+
+// No period is reopened or moved, and no closed figure is changed, dropped or added to.
+pub spec fn Books.keeps(self, earlier: Books) -> Bool {
+  @calendar == earlier.calendar and @closed_through >= earlier.closed_through and every id: Text {
+    continues(
+      rows_on_record(@histories, id),
+      rows_on_record(earlier.histories, id),
+      earlier.closed_through,
+    )
+  }
 }
 
 pub fn Books.schedule(self, id: Str, asset: Asset) -> List<Row> {
@@ -156,16 +175,7 @@ pub fn Books.adjustment(self, id: Str, asset: Asset) -> Adjustment {
 // Closes more periods with the figures that `schedule` gives, which books the adjustments.
 pub fn Books.close(edit self, register: Register, through: PeriodId) {
   require through > @closed_through
-  claim @closed_through == through and @calendar == old @calendar
-
-  // No closed figure is changed, dropped or added to, for any asset.
-  claim every id: Text {
-    continues(
-      rows_on_record(@histories, id),
-      rows_on_record(old @histories, id),
-      old @closed_through,
-    )
-  }
+  claim @closed_through == through and @keeps(old self)
 
   // What goes on record is just what `schedule` showed for those periods.
   claim every id, asset in register {

@@ -11,10 +11,22 @@ import ./register { Register }
 pub data Refusal { message: Text }
 
 // The books, and a register that lists every asset with closed figures.
-pub data Client { books: Books, register: Register }
+pub type Client { pub readonly books: Books, pub readonly register: Register }
+  claim @books.is_covered_by(@register)
+
+// What a close saves, and the client as it was before, unless there's nothing to close.
+data Closing { contents: List<u8>, before: Client? }
 
 // Starts the record of closed periods, from the old module's figures.
 pub fn adopt(folder: Path, calendar: Calendar, last_day: time.Date) {
+  // It saves just what was adopted, and can't replace a record that's already there.
+  claim never uses files except [files.read, io.save_new]
+  claim before io.save_new(_, contents, _) {
+    last Books.adopt returned adopted and json.spells(contents, adopted)
+  }
+
+  claim if succeeds { io.save_new returned _ }
+
   through = period_ending(calendar, last_day)
   books = Books.adopt(read_register(folder, calendar), calendar, through)
   io.save_new(books_path(folder), json.encode(books)) catch io.Error { reason: :exists, .. } {
@@ -30,30 +42,57 @@ pub fn load(folder: Path) -> Client {
 // Closes the periods up to `last_day`. Returns the client as it was before, or none if they had
 // been closed already.
 pub fn close(folder: Path, last_day: time.Date, accepts_adjustments: Bool) -> Client? {
+  claim never uses files except [files.read, io.update]
+  claim if succeeds { io.update returned _ }
+
   var before: Client? = none
   io.update(books_path(folder), contents => {
     saved = contents else fail not_adopted()
-    client = with_register(folder, decode_books(saved))
-    through = period_ending(client.books.calendar, last_day)
-    if through <= client.books.closed_through {
-      before = none
-      return copy saved
-    }
-
-    if not accepts_adjustments
-        and client.register.any((id, asset) => not client.books.adjustment(id, asset).is_zero()) {
-      fail Refusal {
-        message: "closing would book adjustments: see `handover adjustments`, and then add --accept",
-      }
-    }
-
-    var books = copy client.books
-    books.close(client.register, through)
-    before = client
-    json.encode(books).into_bytes()
+    closing = plan_close(folder, saved, last_day, accepts_adjustments)
+    before = take closing.before
+    take closing.contents
   })
 
   before
+}
+
+fn plan_close(
+  folder: Path,
+  saved: [u8],
+  last_day: time.Date,
+  accepts_adjustments: Bool,
+) -> Closing {
+  // The file stays as it is, or keeps every closed figure that it had.
+  claim if succeeds and result.before is none { result.contents == saved }
+  claim if succeeds and result.before is some(client) {
+    last decode_books(source) returned was and source == saved and identical(was, client.books)
+  }
+
+  claim if succeeds and result.before is some(client) {
+    any now: Books {
+      json.spells(result.contents, now) and now.keeps(client.books)
+    }
+  }
+
+  // No adjustment is booked unless it's accepted.
+  claim if succeeds and result.before is some(client) and not accepts_adjustments {
+    every id, asset in client.register { client.books.adjustment(id, asset).is_zero() }
+  }
+
+  client = with_register(folder, decode_books(saved))
+  through = period_ending(client.books.calendar, last_day)
+  if through <= client.books.closed_through { return Closing { contents: saved, before: none } }
+
+  if not accepts_adjustments
+      and client.register.any((id, asset) => not client.books.adjustment(id, asset).is_zero()) {
+    fail Refusal {
+      message: "closing would book adjustments: see `handover adjustments`, and then add --accept",
+    }
+  }
+
+  var books = copy client.books
+  books.close(client.register, through)
+  Closing { contents: json.encode(books).into_bytes(), before: client }
 }
 
 fn books_path(folder: Path) -> Path { "{folder}/closed.json" }
