@@ -1,4 +1,5 @@
 import ./books { Books }
+import ./history { Adjustment }
 import ./legacy { Calendar, Legacy, PeriodId }
 import ./old_schedule
 import ./register { Register }
@@ -76,8 +77,27 @@ pub fn comparison(books: Books, register: Register, grouping: Grouping) -> Sheet
   sheet
 }
 
+spec fn lists(lines: [Line], id: Str, change: Adjustment) -> Bool {
+  any line in lines {
+    line.words.first() == id
+      and line.amounts is [cost, rounding, catch_up, disposed, remaining]
+      and cost == change.cost
+      and rounding == change.rounding
+      and catch_up == change.catch_up
+      and disposed == change.disposed
+      and cost == rounding + catch_up + disposed + remaining
+  }
+}
+
 // Lists what the first open period has to take up, for each asset that needs anything.
 pub fn adjustments(books: Books, register: Register) -> Sheet {
+  // No adjustment is left off the list.
+  claim if succeeds {
+    every id, asset in register {
+      books.adjustment(id, asset).is_zero() or lists(result.lines, id, books.adjustment(id, asset))
+    }
+  }
+
   first_open = Legacy.period(books.calendar, books.closed_through + 1)
   var sheet = Sheet {
     word_headings: ["Asset", "Period"],

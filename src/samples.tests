@@ -18,8 +18,8 @@ pub data Sample {
   steps: List<(Offset, Step)>,
 }
 
-pub fn Sample.asset(self) -> Asset {
-  first_period = 2020 + @start
+pub fn Sample.asset(self, earliest_period: Int = 2020) -> Asset {
+  first_period = earliest_period + @start
   events =
     @steps.map(((offset, step)) => Event { period: first_period + offset, change: step.change() })
   Asset {
