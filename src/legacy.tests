@@ -68,6 +68,51 @@ test "each date is inside its period, and periods have no gap or overlap" (
   }
 }
 
+// A plain version of the calendar, which takes its dates from std. Returns the closing day that
+// comes some months before the end of a financial year.
+fn closing_day(calendar: Calendar, year: Int, months_before: Int) -> time.Date {
+  month = time.Date.of(year, calendar.end_month, 1)?.plus_months(-months_before)
+    else panic("the year is in range")
+  common_year = 2001
+  ends_months = calendar.end_day >= time.days_in_month(common_year, calendar.end_month)
+  size = time.days_in_month(month.year, month.month)
+  month.with_day(if ends_months { size } else { min(calendar.end_day, size) })
+}
+
+fn days_after(date: time.Date, days: Int) -> time.Date {
+  date.plus_days(days) else panic("the year is in range")
+}
+
+fn last_week_end(calendar: Calendar, year: Int) -> time.Date {
+  var day = closing_day(calendar, year, 0)
+  while day.weekday() != calendar.week_end { day = days_after(day, -1) }
+  day
+}
+
+fn last_days(calendar: Calendar, year: Int) -> List<time.Date> {
+  match calendar.pattern {
+    :monthly => List.filled_by(12, at => closing_day(calendar, year, 11 - at))
+    :quarterly => [9, 6, 3, 0].map(months => closing_day(calendar, year, months))
+    :yearly => [closing_day(calendar, year, 0)]
+    :four_four_five => {
+      start = last_week_end(calendar, year - 1)
+      [4, 8, 13, 17, 21, 26, 30, 34, 39, 43, 47].map(weeks => days_after(start, 7 * weeks))
+        + [last_week_end(calendar, year)]
+    }
+  }
+}
+
+type KnownYear = Int where 1000 <= it <= 9999
+
+test "a year's periods match a plain version" (calendar: Calendar, any_year: KnownYear) {
+  for year in [any_year, 2000, 2024, 2100] {
+    for at, last_day in last_days(calendar, year) {
+      period = Legacy.period(calendar, Legacy.period_of(calendar, last_day))
+      expect (period.year, period.number, period.last_day) == (year, at + 1, last_day)
+    }
+  }
+}
+
 fn old_asset(cost: Amount, life_months: LifeMonths) -> OldAsset {
   OldAsset {
     first_period: 2020,
@@ -86,6 +131,10 @@ fn yearly_charges(asset: OldAsset) -> Text {
 test "an equal charge is rounded once, which can leave cents behind or cut the last one short" {
   expect yearly_charges(old_asset(100, 36)) == "33.33 33.33 33.33"
   expect yearly_charges(old_asset(200, 36)) == "66.67 66.67 66.66"
+}
+
+test "half a cent of an equal charge is rounded up" {
+  expect yearly_charges(old_asset(100.01, 24)) == "50.01 50.00"
 }
 
 test "a life that ends inside a period has a smaller last charge" {
