@@ -33,6 +33,27 @@ test "events are put in order of date, and on one day a disposal comes first" {
   }
 }
 
+test "within a period the dates decide, and on one day the file's order does" {
+  events = """
+    van,2021-06-02,disposal,,,1 of 2
+    van,2021-06-01,revised_life,,84,
+    van,2021-06-01,improvement,50,,
+    van,2021-06-01,revised_life,,72,
+    """
+  van = parse(asset_columns + van_row, event_columns + events, yearly)["van"]
+  expect van.events.map(event => event.change) == [
+    :revised_life(84),
+    :improvement(50),
+    :revised_life(72),
+    :disposal(Share { part: 1, whole: 2 }),
+  ]
+}
+
+test "land keeps its whole cost, and an event may be on an asset's first day" {
+  expect problem_with("land,2020-01-01,500,500,12,equal,") == "none"
+  expect problem_with(van_row, "van,2020-03-01,improvement,1,,") == "none"
+}
+
 test "a spreadsheet's extra columns, empty rows and padding are accepted" {
   assets = "\u{feff}note,asset,in_service,cost,final_value,life_months,method\r\n"
     + "old, desk ,2020-01-01, 5 ,0,12,equal\r\n,,,,,,\r\n"
