@@ -1,7 +1,8 @@
 // These tests run the real main, and the real C code, on a simulated machine.
 import csv
 import server/scenarios {
-  CommandResult, check_all_or_nothing, check_concurrent, read_file, run_command, write_file,
+  CommandResult, check_all_or_nothing, check_concurrent, read_file, run_command, start_command,
+  wait, write_file,
 }
 
 const assets = """
@@ -72,9 +73,23 @@ test "the schedule follows the client's own calendar" with scenarios {
   })
 }
 
+test "a year may end on any day, and weeks end on Saturday unless you say" with scenarios {
+  (calendar, last_day, next) = each(
+    ("yearly --year-end 04-05", "2019-04-05", "2020-04-05"),
+    ("yearly --year-end 02-29", "2019-02-28", "2020-02-29"),
+    ("4-4-5 --year-end 06-30", "2018-05-19", "2018-06-30"),
+  )
+  with_client(() => {
+    expect run_command("adopt c --periods {calendar} --through {last_day}").exit_code == 0
+    lines = report("schedule c --asset lathe --by period")
+    expect lines[0].starts_with("lathe {last_day} closed ")
+    expect lines[1].starts_with("lathe {next} open ")
+  })
+}
+
 test "adopting needs the exact end of a past period, and happens once" with scenarios {
   with_client(() => {
-    expect run_command("schedule c") == refused(
+    expect run_command(each("schedule c", "close c --through 2019-12-31")) == refused(
       "that folder has no closed.json: restore it, or for a new client run `handover adopt`"
     )
     expect run_command(adopt.replace("2019-12-31", "2019-12-30"))
@@ -118,6 +133,14 @@ test "an id can't run as a formula in a spreadsheet" with scenarios {
     write_file("c/assets.csv", assets.replace("lathe", "=1+1"))
     expect run_command(adopt).exit_code == 0
     expect report("schedule c")[0].starts_with("'=1+1 ")
+  })
+}
+
+test "CSV that isn't all ASCII begins with a byte-order mark" with scenarios {
+  with_client(() => {
+    write_file("c/assets.csv", assets.replace("lathe", "fräse"))
+    expect run_command(adopt).exit_code == 0
+    expect run_command("schedule c --csv").stdout.starts_with("\u{feff}Asset,")
   })
 }
 
@@ -189,6 +212,40 @@ test "what's entered after a close can't reach the closed figures" with scenario
     write_file("c/events.csv", "{no_events}lathe,2018-06-01,revised_life,,48,\n")
     expect report("schedule c --asset lathe")
       == before + ["lathe FY2021 open 0.00 0.00 20.00 0.00 -40.00 0.00 20.00"]
+  })
+}
+
+test "closing several periods fixes the figures that were shown for all of them" with scenarios {
+  with_adopted_client(() => {
+    shown = report("schedule c --asset van")
+    expect run_command("close c --through 2021-12-31 --accept").exit_code == 0
+
+    write_file("c/events.csv", "{no_events}van,2021-06-01,disposal,,,50%\n")
+    expect report("schedule c --asset van")
+      == shown[..3].map(line => line.replace("open", "closed"))
+        + ["van FY2022 open 2160.00 0.00 580.00 0.00 -720.00 1800.00 500.00"]
+  })
+}
+
+// The simulated clock starts on 2027-03-01, just after 09:00 UTC.
+test "a period can be closed on its last day, and not the day before" with scenarios {
+  with_client(() => {
+    expect run_command("adopt c --periods yearly --year-end 03-02 --through 2026-03-02").exit_code
+      == 0
+    close = "close c --through 2027-03-02 --accept"
+    wait(14h)
+    expect run_command(close) == refused("2027-03-02 is in the future, so it can't be closed yet")
+    wait(1h)
+    expect run_command(close).exit_code == 0
+  })
+}
+
+test "a close whose output is lost exits with 3, and stands" with scenarios {
+  with_adopted_client(() => {
+    process = start_command("close c --through 2020-12-31 --accept", has_piped_output: true)
+    process.close_output()
+    expect process.wait_for_exit(10s) == 3
+    expect report("schedule c --asset lathe")[2].starts_with("lathe FY2020 closed ")
   })
 }
 
