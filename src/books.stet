@@ -71,6 +71,8 @@ spec fn rows_on_record(histories: Map<Text, History>, id: Str) -> [Row] {
   if histories.get(id) is some(history) { history.closed } else { [] }
 }
 
+pub spec fn Books.on_record(self, id: Str) -> [Row] { rows_on_record(@histories, id) }
+
 // The rows begin with the closed ones, and have no others in a closed period.
 spec fn continues(rows: [Row], closed: [Row], closed_through: Int) -> Bool {
   rows.size >= closed.size

@@ -74,6 +74,20 @@ fn plan_close(
     }
   }
 
+  // The books that are saved are closed through the day that was asked for, as they were shown.
+  claim if succeeds and result.before is some(client) {
+    any now: Books {
+      json.spells(result.contents, now)
+        and (last period_ending(_, day) returned ending
+          and day == last_day
+          and ending == now.closed_through)
+        and every id, asset in client.register {
+          now.on_record(id)
+            == client.books.schedule(id, asset).filter(row => row.period <= now.closed_through)
+        }
+    }
+  }
+
   // No adjustment is booked unless it's accepted.
   claim if succeeds and result.before is some(client) and not accepts_adjustments {
     every id, asset in client.register { client.books.adjustment(id, asset).is_zero() }

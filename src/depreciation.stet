@@ -102,19 +102,13 @@ spec fn after_events(opening: Int, events: [Event], period: Int) -> Split {
   }
 }
 
-pub spec fn has_disposal_in(events: [Event], period: Int) -> Bool {
+spec fn has_disposal_in(events: [Event], period: Int) -> Bool {
   any event in events { event.period == period and event.change is :disposal(_) }
 }
 
 // From the end of one period to the end of the next, each disposal takes its share and nothing else
 // is disposed of. Nor is the charge negative.
-pub spec fn moves_by(
-  from: Balance,
-  to: Balance,
-  asset: Asset,
-  events: [Event],
-  period: Int,
-) -> Bool {
+spec fn moves_by(from: Balance, to: Balance, asset: Asset, events: [Event], period: Int) -> Bool {
   to.disposed.units == from.disposed.units + before_charge(from, asset, events, period).disposed
     and to.charged >= from.charged
 }
