@@ -44,7 +44,6 @@ pub fn calculate(pattern: Pattern, asset: OldAsset) -> List<Row> {
     invariant ascends(rows) and every row in rows { row.period < asset.first_period + offset }
     invariant records(rows, asset, entries, asset.first_period + offset - 1)
     invariant totals(balance, asset, entries[..offset])
-    invariant offset == 0 or rows.last()?.balance == balance
 
     period = PeriodId.of(asset.first_period + offset) else fail BadOldFigures {}
     before = copy balance

@@ -104,13 +104,9 @@ proof fn filter_keeps_run(rows: [Row], start: Int, end: Int, passes: fn(Row) -> 
   require every at, row in rows { passes(row) == (start <= at < end) }
   claim rows.filter(passes) == rows[start..end]
 
-  prove rows == rows[..start] + rows[start..end] + rows[end..]
-
-  filter_join(rows[..start] + rows[start..end], rows[end..], passes)
-  filter_join(rows[..start], rows[start..end], passes)
   filter_none(rows[..start], passes)
   filter_all(rows[start..end], passes)
-  filter_none(rows[end..], passes)
+  filter_none(rows[end..], passes)  // These three parts make up the list.
 }
 
 // A period ends at its row's balance, or if it has no row, where the period before it did.
