@@ -2,7 +2,7 @@
 // again, so nothing that's entered later can reach them.
 import json { Json }
 import ./depreciation { Asset, final_value, has_no_disposal }
-import ./history { Adjustment, History, open_periods_agree, tracks }
+import ./history { Adjustment, History, as_known, open_periods_agree, tracks }
 import ./legacy { Calendar, PeriodId }
 import ./register { Register }
 import ./schedule {
@@ -40,8 +40,31 @@ pub fn Books.adopt(register: Register, calendar: Calendar, through: PeriodId) ->
     every id, _ in result.histories { register.has(id) }
   }
 
+  // On the facts that the old module knew, all of the difference is proposed as rounding.
+  claim if succeeds {
+    every id, asset in register {
+      if depreciation.calculate(as_known(asset), calendar.pattern.months) returns rows {
+        result.histories.get(id) is some(history) and history.rounds_to(standing(rows, through))
+      }
+    }
+  }
+
   var histories = Map<Text, History>()
   for id, asset in register {
+    invariant every key, _ in register { _rest.has(key) or histories.has(key) }
+    invariant every key, history in histories {
+      register.get(key) is some(listed)
+        and history.is_adopted(listed, calendar.pattern, through)
+        and every row in history.closed { row.period <= through }
+    }
+
+    invariant every key, listed in register {
+      if depreciation.calculate(as_known(listed), calendar.pattern.months) returns rows {
+        _rest.has(key)
+          or histories.get(key) is some(history) and history.rounds_to(standing(rows, through))
+      }
+    }
+
     histories[id] = History.adopt(asset, calendar.pattern, through)
   }
 

@@ -118,6 +118,12 @@ fn not_adopted() -> Refusal {
 }
 
 fn decode_books(saved: [u8]) -> Books {
+  claim if succeeds {
+    last json.decode_saved<Books>(source) returned decoded
+      and source == saved
+      and identical(decoded, result)
+  }
+
   books = json.decode_saved<Books>(saved) catch e {
     fail Refusal { message: "closed.json is damaged: {e}" }
   }

@@ -63,16 +63,25 @@ pub spec fn History.is_adopted(self, asset: Asset, pattern: Pattern, through: In
   }
 }
 
+// The rounding that's still to be booked is all that the closed depreciation lacks.
+pub spec fn History.rounds_to(self, due: Balance) -> Bool {
+  (@closed.last()?.balance.charged else 0) + @unbooked_rounding == due.charged
+}
+
 // Takes over the old module's figures for the closed periods. Its rounding is measured on just the
 // facts that it knew, so that the effect of an improvement isn't passed off as rounding.
 pub fn History.adopt(asset: Asset, pattern: Pattern, closed_through: PeriodId) -> History {
   claim if succeeds { result.is_adopted(asset, pattern, closed_through) }
+  claim if succeeds {
+    every row in result.closed { row.period <= closed_through }
+  }
 
   // On the facts that the old module knew, all of the difference is rounding. So none of it is
   // called catch-up, and nothing that it didn't know is called rounding.
   claim if succeeds {
-    result.booked().charged + result.unbooked_rounding
-      == standing(depreciation.calculate(as_known(asset), pattern.months), closed_through).charged
+    result.rounds_to(
+      standing(depreciation.calculate(as_known(asset), pattern.months), closed_through)
+    )
   }
 
   old_asset = OldAsset {
@@ -100,7 +109,7 @@ fn whole_disposal(asset: Asset) -> Event? {
 }
 
 // The asset without the events that the old module never saw.
-fn as_known(asset: Asset) -> Asset {
+pub fn as_known(asset: Asset) -> Asset {
   claim every known: OldAsset { is_known_as(result, known) == is_known_as(asset, known) }
   claim every event in result.events {
     event.change is :disposal(share) and share.part == share.whole
