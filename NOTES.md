@@ -18,6 +18,9 @@
 4. Every difference from the closed figures is shown to me as an adjustment in the first open
    period, and is booked once. Old rounding is shown apart from the rest.
 5. A date is in the same accounting period that the old module put it in.
+6. A period is closed with the old module's figures by `adopt`, or by `close` with the figures that
+   `schedule` shows me for the same files.
+7. Value is disposed of only by a disposal, and by its share, or by an adjustment that I'm shown.
 
 ## Other rules
 - The period of purchase has a whole charge. An event takes effect at the start of its period, so
@@ -39,8 +42,10 @@
   even for an asset that's gone, where it moves cents between depreciation and value disposed of.
 - `compare` shows the old schedule as it stood at `adopt`, so an asset that's entered later has none.
   Its new charge includes the adjustments, which `schedule` shows apart from the charge.
-- A period in which nothing moves has no line. A financial year is named for the year in which it
-  ends, and a period by its last day.
+- A period in which nothing moves has no line, unless it's the asset's first. A financial year is
+  named for the year in which it ends, and a period by its last day.
+- `--accept` books the adjustments that are due when `close` runs, and prints them. If the files have
+  changed since I ran `adjustments`, they may not be the ones that I saw.
 - If the year ends on the last day of a month (or on 28 February), so does every period. A 4-4-5 year
   ends on the last `--week-end` on or before `--year-end`. Its last period takes any 53rd week, and
   each period counts as one month.

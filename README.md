@@ -59,28 +59,50 @@ NOTES.md has the accounting conventions.
 
 ## What's proved
 
-These hold for every calculation that finishes.
+These hold for every calculation that finishes. They start from the assets and events as they were
+read, and from the C module's answers. The *recalculated* schedule is the one that an asset would
+have if no period were closed.
 
+**Closed figures**
+- `adopt` asks the old module about every asset, with its stated facts and any whole disposal. For
+  each closed period it saves the cost and just the charge and disposal that the module answered.
 - An asset's schedule has exactly the recorded rows for its closed periods, whatever its facts are
-  now. Closing more periods changes no closed row, and only adds rows for later periods.
-- In every row, total cost equals depreciation charged, value disposed of and value remaining, and
-  the value remaining is at least that row's final value. Each line of figures for `schedule` adds up.
-- In each recalculated row, total cost is the stated cost plus the improvements so far, and the final
-  value is the stated one less the share of each disposal so far. The last row is at the final value.
-- Once an asset with no disposal is in service, no open row has it below its stated final value, even
-  after an adjustment.
-- After the first open period, a schedule has only recalculated rows. An adjustment is the whole
-  difference between a closed balance and a recalculated one. Picking those two is only tested.
+  now. A client isn't loaded unless assets.csv still lists every asset that has closed figures.
+- `close` changes no closed row, and doesn't change the calendar. For the periods that it closes, it
+  records exactly the rows that the schedule had just before, on the same facts.
+
+**Adjustments**
+- An adjustment is the whole difference between the closed balance and the recalculated one, at the
+  end of the closed periods. The list of adjustments leaves none out.
+- Its rounding is the difference in depreciation that `adopt` found on just the facts that the old
+  module knew, until a close books it.
+- Every open period, including the first, ends at its recalculated balance. The first has the
+  rounding and catch-up that are proposed, and no later one has any.
+- An adjustment is booked only if it's accepted. After a close, none is proposed on the same facts.
+
+**Cost, disposals and the final value**
+- In every row, total cost equals depreciation charged, value disposed of and value remaining. The
+  figures for any span of periods add up, and each is the change in its own part of the balance.
+- In each recalculated period, total cost is the stated cost plus the improvements so far, and the
+  charge isn't negative.
+- In each recalculated period, value is disposed of only by a disposal, which takes its share of the
+  value held just then, to the nearest cent. The first open period also has the adjustment's amount.
+- Once an asset is in service, no open period has it below its stated final value, less the share of
+  each disposal so far. Its schedule ends exactly there.
 
 ## What's tested, or checked as it runs
 
 - The size of each charge is tested against a plain version, and against the old module's, whose
   running total stays within a cent for each period.
-- The split between rounding and catch-up, and that an adjustment is booked once, are tested.
-- Nothing is proved about the C code, which runs in a sandbox. Its periods and charges are tested.
-  Each old schedule is checked against the final value on every call, and refused if it goes below.
-- Reading the CSV files, printing, and saving closed.json are tested, with crashes, power cuts and two
-  commands at once. A closed.json whose rows don't add up is refused, but an edit that balances isn't
-  noticed.
+- Nothing is proved about the C code, which runs in a sandbox. Its periods are tested against a plain
+  version, and its charges on examples. Each old schedule is checked against the final value on every
+  call, and refused if it goes below.
+- The lines of `schedule` and `compare`, with their grouping and columns, are tested against plain
+  versions. Turning any report into text or CSV is tested on examples.
+- Reading the command line and the CSV files, and finding the period that a date is in, are tested.
+  So is the fact that a valid command is accepted and finishes.
+- The proofs about `close` go from the bytes of closed.json to the bytes that should replace them.
+  Reading and writing the file are tested, with crashes, power cuts and two commands at once. A
+  closed.json whose rows don't add up is refused, but an edit that balances isn't noticed.
 - test/large.sh takes 5,000 assets with monthly periods through every command. Each takes about two
   seconds at most, and under 500 MB.
