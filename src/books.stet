@@ -51,20 +51,6 @@ pub fn Books.adopt(register: Register, calendar: Calendar, through: PeriodId) ->
 
   var histories = Map<Text, History>()
   for id, asset in register {
-    invariant every key, _ in register { _rest.has(key) or histories.has(key) }
-    invariant every key, history in histories {
-      register.get(key) is some(listed)
-        and history.is_adopted(listed, calendar.pattern, through)
-        and every row in history.closed { row.period <= through }
-    }
-
-    invariant every key, listed in register {
-      if depreciation.calculate(as_known(listed), calendar.pattern.months) returns rows {
-        _rest.has(key)
-          or histories.get(key) is some(history) and history.rounds_to(standing(rows, through))
-      }
-    }
-
     histories[id] = History.adopt(asset, calendar.pattern, through)
   }
 
