@@ -128,6 +128,25 @@ test "a mistake in the client's files is reported, and no figures are printed" w
   })
 }
 
+test "an event with no headings above it isn't passed over" with scenarios {
+  with_adopted_client(() => {
+    write_file("c/events.csv", "van,2020-06-01,improvement,2400.00,,\n")
+    expect run_command("close c --through 2020-12-31 --accept")
+      == refused("events.csv: line 1: the headings have to include asset, date, event")
+  })
+}
+
+test "a client isn't adopted from an assets.csv that has no headings" with scenarios {
+  with_client(() => {
+    write_file("c/assets.csv", each("lathe,2018-05-01,100.00,0.00,36,equal,\n", ""))
+    expect run_command(adopt) == refused(
+      "assets.csv: line 1: the headings have to include "
+        + "asset, in_service, cost, final_value, life_months, method"
+    )
+    expect read_file("c/closed.json") is none
+  })
+}
+
 test "an id can't run as a formula in a spreadsheet" with scenarios {
   with_client(() => {
     write_file("c/assets.csv", assets.replace("lathe", "=1+1"))
