@@ -60,6 +60,42 @@ test "a spreadsheet's extra columns, empty rows and padding are accepted" {
   expect parse(assets, "asset,date,event\r\n", yearly).keys() == ["desk"]
 }
 
+type LineKind = headings | entry | blank | empty_cells
+
+// Tries every file of up to three lines. Returns it with its number of entries.
+fn each_file(headings: Str, entry: fn(Int) -> Text) -> (Text, Int) {
+  var text = "", entries = 0
+  for at in 0..each(0..=3) {
+    kind = each(LineKind.all)
+    if kind is :entry { entries += 1 }
+    match kind {
+      :headings => text.add(headings)
+      :entry => text.add("{entry(at)}\n")
+      :blank => text.add("\n")
+      :empty_cells => text.add("{",".repeat(headings.count(","))}\n")
+    }
+  }
+
+  (text, entries)
+}
+
+test "wherever its headings are, assets.csv is refused or every asset in it is read" {
+  (assets, count) = each_file(asset_columns, at => "{at}{van_row}")
+  register = parse(assets, event_columns, yearly) catch _ { return }
+  expect register.size == count
+}
+
+test "wherever its headings are, events.csv is refused or every event in it is read" {
+  (events, count) = each_file(event_columns, at => "van,2021-01-01,improvement,{at},,")
+  register = parse(asset_columns + van_row, events, yearly) catch _ { return }
+  expect register["van"].events.size == count
+}
+
+test "events.csv may be empty, and assets.csv may have just its headings" {
+  events = each("", "\n", " \n", "\u{feff}\r\n", ",,\n,,\n", " asset , date , event\n")
+  expect parse(asset_columns, events, yearly).size == 0
+}
+
 test "a bad asset is refused with its line" {
   expect problem_with("{van_row}\n{van_row}") == "assets.csv: line 3: van is listed twice"
   expect problem_with(",2020-01-01,1,0,12,equal,") == "assets.csv: line 2: the asset has no id"
