@@ -54,8 +54,8 @@ done but its output was lost.
 - **closed.json** is written by `adopt` and `close`. It's the only record of the closed figures, so
   back it up, and don't edit it.
 
-The CSV files are UTF-8, with dates as 2026-01-31 and amounts as 1234.50. Other columns are ignored.
-NOTES.md has the accounting conventions.
+The CSV files are UTF-8, with dates as 2026-01-31 and amounts as 1234.50. The first line has the
+headings, which all have to differ. Other columns are ignored. NOTES.md has the accounting conventions.
 
 ## What's proved
 

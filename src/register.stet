@@ -60,7 +60,8 @@ pub fn parse(assets_csv: Str, events_csv: Str, calendar: Calendar) -> Register {
   })
 
   in_file("events.csv", () => {
-    for (line, row) in read_rows<EventRow>(events_csv, ["amount", "life_months", "share"]) {
+    rows = read_rows<EventRow>(events_csv, ["amount", "life_months", "share"], may_be_empty: true)
+    for (line, row) in rows {
       edit listing = listings.get(row.asset)
         else fail BadLine { line, problem: "{row.asset} isn't in assets.csv" }
       listing.add_event(row, calendar, line)
@@ -181,9 +182,23 @@ fn check_life(calendar: Calendar, first_period: PeriodId, months: LifeMonths, li
 }
 
 // Returns each row with its line number, except for those that a spreadsheet left empty.
-fn read_rows<T: csv.Csv + Owned>(text: Str, optional_columns: [Str]) -> List<(Int, T)> {
+fn read_rows<T: csv.Csv + Owned>(
+  text: Str,
+  optional_columns: [Str],
+  may_be_empty: Bool = false,
+) -> List<(Int, T)> {
   options = csv.RecordOptions { allow_missing: optional_columns, trim_cells: true }
   var reader = csv.named_reader(text, ','), rows = List<(Int, T)>()
+
+  // Decoding checks the headings too, but a file's only line would never be decoded.
+  missing = csv.column_names<T>().filter(
+    column => not optional_columns.has(column)
+      and not reader.names.any(name => name.trim() == column)
+  )
+  if not missing.is_empty() and not (may_be_empty and reader.names.all(name => name.is_blank())) {
+    fail BadLine { line: reader.line, problem: "the headings have to include {missing.join(", ")}" }
+  }
+
   while reader.next() {
     if reader.row.all(cell => cell.is_blank()) { continue }
     rows.push((reader.line, reader.decode<T>(options)))
