@@ -50,6 +50,11 @@ test "only the financial years 1000 to 9999 are known" {
   ) fails OutsideCalendar {}
 }
 
+test "a 4-4-5 year may begin two calendar years before the one that it's named for" {
+  new_year = Calendar { ..year_ending(:four_four_five, 1, 1), week_end: 3 }
+  expect period_text(new_year, each("0998-12-27", "0999-01-01")) == "1000/1 0998-12-27 0999-01-23"
+}
+
 test "each date is inside its period, and periods have no gap or overlap" (
   calendar: Calendar,
   date: time.Date,
