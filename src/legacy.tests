@@ -118,6 +118,21 @@ test "a year's periods match a plain version" (calendar: Calendar, any_year: Kno
   }
 }
 
+test "a calendar knows its first and last days, and none beyond them" {
+  (end_month, end_day): (Month, Day) = each((1, 1), (1, 6), (1, 7), (2, 29), (6, 30), (12, 31))
+  calendar = Calendar { pattern: each(Pattern.all), end_month, end_day, week_end: each(1..=7) }
+  per_year = 12 / calendar.pattern.months
+  day_before = last_days(calendar, 999)[per_year - 1]
+  last_day = last_days(calendar, 9999)[per_year - 1]
+
+  expect Legacy.period_of(calendar, day_before) fails OutsideCalendar {}
+  expect Legacy.period_of(calendar, days_after(day_before, 1)) == 1000 * per_year
+  expect Legacy.period_of(calendar, last_day) == 10_000 * per_year - 1
+  if last_day.plus_days(1) is some(day_after) {
+    expect Legacy.period_of(calendar, day_after) fails OutsideCalendar {}
+  }
+}
+
 fn old_asset(cost: Amount, life_months: LifeMonths) -> OldAsset {
   OldAsset {
     first_period: 2020,
