@@ -66,7 +66,8 @@ static int is_known(const struct fa_calendar *calendar, long id) {
 }
 
 int fa_period_of(const struct fa_calendar *calendar, struct fa_date date, long *id) {
-  if (date.year < FA_FIRST_YEAR - 1) return -1;
+  /* A 4-4-5 year that ends around New Year can begin two calendar years before its own. */
+  if (date.year < FA_FIRST_YEAR - 2) return -1;
 
   long day = day_number(date.year, date.month, date.day);
   long found = (long)date.year * periods_per_year(calendar);
