@@ -98,8 +98,6 @@ test "adopting needs the exact end of a past period, and happens once" with scen
       == refused("2919-12-31 is in the future, so it can't be closed yet")
     expect run_command(adopt.replace("2019", "0219"))
       == refused("the old module knows only the financial years 1000 to 9999")
-    expect run_command(adopt.replace(" 12-31", " 02-30"))
-      == refused("--year-end needs a month and a day, such as 06-30")
     expect read_file("c/closed.json") is none
 
     expect run_command(adopt).exit_code == 0
@@ -107,6 +105,22 @@ test "adopting needs the exact end of a past period, and happens once" with scen
     expect run_command(adopt.replace("2019", "2018"))
       == refused("this client has already been adopted, and its closed figures stand")
     expect read_file("c/closed.json") == saved
+  })
+}
+
+test "a value that doesn't fit its option is a wrong command line" with scenarios {
+  (option, good, bad) = each(
+    ("--periods", "yearly", "weekly"),
+    ("--through", "2019-12-31", "2019-02-30"),
+    ("--year-end", "12-31", "02-30"),
+    ("--year-end", "12-31", "2019-12-31"),
+  )
+  with_client(() => {
+    result = run_command(adopt.replace("{option} {good}", "{option} {bad}"))
+    expect (result.exit_code, result.stdout) == (2, "")
+    expect result.stderr.starts_with("handover: {option}")
+    expect result.stderr.contains("a month and a day, such as 06-30") == (option == "--year-end")
+    expect read_file("c/closed.json") is none
   })
 }
 
