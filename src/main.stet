@@ -6,7 +6,7 @@ import io
 import system
 import time
 import ./client { Refusal }
-import ./legacy { Calendar, OutsideCalendar, Pattern }
+import ./legacy { Calendar, Day, Month, OutsideCalendar, Pattern }
 import ./old_schedule { BadOldFigures }
 import ./register { Register }
 import ./reports { Grouping }
@@ -23,7 +23,7 @@ type Command =
 
 data Adopt {
   periods: Pattern,               // how the year is divided
-  year_end: Text,                 // the last day of the financial year, such as 06-30
+  year_end: YearEnd,              // the last day of the financial year, such as 06-30
   week_end: Weekday = :saturday,  // the day that ends a 4-4-5 week
   through: time.Date,             // the last day of the last closed period
 }
@@ -41,6 +41,22 @@ data Format {
 data Close {
   through: time.Date,  // the last day of the last period to close
   accept: Bool,        // book the proposed adjustments
+}
+
+data YearEnd { month: Month, day: Day }
+
+YearEnd is Shown {
+  fn text(self) -> Text { "{@month.zero_pad(2)}-{@day.zero_pad(2)}" }
+}
+
+YearEnd is FromText {
+  misfit = "must be a month and a day, such as 06-30"
+
+  fn read(text: Str) -> YearEnd? {
+    leap_year = 2000
+    date = try time.Date.read("{leap_year}-{text}")
+    YearEnd { month: date.month, day: date.day }
+  }
 }
 
 type Weekday = monday | tuesday | wednesday | thursday | friday | saturday | sunday
@@ -102,13 +118,10 @@ fn describe_adjustments(adjustments: Sheet) -> Text {
 }
 
 fn Adopt.calendar(self) -> Calendar {
-  leap_year = 2000
-  day = time.Date.read("{leap_year}-{@year_end}")
-    else fail Refusal { message: "--year-end needs a month and a day, such as 06-30" }
   Calendar {
     pattern: @periods,
-    end_month: day.month,
-    end_day: day.day,
+    end_month: @year_end.month,
+    end_day: @year_end.day,
     week_end: Int(@week_end) + 1,
   }
 }
