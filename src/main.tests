@@ -142,6 +142,18 @@ test "a mistake in the client's files is reported, and no figures are printed" w
   })
 }
 
+test "a closed figure that was edited is refused, even if it still adds up" with scenarios {
+  with_adopted_client(() => {
+    saved = read_file("c/closed.json") else panic("it was adopted")
+    edited = saved.replace("33.33", "93.33").replace("66.67", "6.67")
+    write_file("c/closed.json", edited)
+    expect run_command(
+      each("schedule c", "compare c", "adjustments c", "close c --through 2020-12-31 --accept")
+    ) == refused("closed.json is damaged: it has changed since it was saved, so restore it")
+    expect read_file("c/closed.json") == edited
+  })
+}
+
 test "an event with no headings above it isn't passed over" with scenarios {
   with_adopted_client(() => {
     write_file("c/events.csv", "van,2020-06-01,improvement,2400.00,,\n")
