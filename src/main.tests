@@ -154,6 +154,28 @@ test "a closed figure that was edited is refused, even if it still adds up" with
   })
 }
 
+test "closed.json is refused if any digit changes, or any field is lost" with scenarios {
+  with_adopted_client(() => {
+    if each(false, true) {
+      expect run_command("close c --through 2020-12-31 --accept").exit_code == 0
+    }
+
+    saved = read_file("c/closed.json") else panic("it was adopted")
+    for at, byte in saved.bytes {
+      (before, after) = (saved[..at], saved[at + 1..])
+      if byte.to_digit(10) is some(digit) {
+        write_file("c/closed.json", "{before}{(digit + 1) % 10}{after}")
+      } else if byte == ',' and after.find(',') is some(next) {
+        write_file("c/closed.json", before + after[next..])
+      } else {
+        continue
+      }
+
+      expect run_command("schedule c").stderr.starts_with("handover: closed.json is damaged: ")
+    }
+  })
+}
+
 test "an event with no headings above it isn't passed over" with scenarios {
   with_adopted_client(() => {
     write_file("c/events.csv", "van,2020-06-01,improvement,2400.00,,\n")
