@@ -52,7 +52,8 @@ done but its output was lost.
   A `revised_life` needs `life_months`, which is the whole life from the start. A `disposal` needs a
   `share` of what's still held, such as `25%`, `1 of 3` or `100%`.
 - **closed.json** is written by `adopt` and `close`. It's the only record of the closed figures, so
-  back it up, and don't edit it.
+  back it up, and don't edit it. It has a checksum, and is refused if it has changed. One that an
+  earlier version wrote gets its checksum when the next period is closed.
 
 The CSV files are UTF-8, with dates as 2026-01-31 and amounts as 1234.50. The first line has the
 headings, which all have to differ. Other columns are ignored. NOTES.md has the accounting conventions.
@@ -102,7 +103,8 @@ have if no period were closed.
 - Reading the command line and the CSV files, and finding the period that a date is in, are tested.
   So is the fact that a valid command is accepted and finishes.
 - The proofs about `close` go from the bytes of closed.json to the bytes that should replace them.
-  Reading and writing the file are tested, with crashes, power cuts and two commands at once. A
-  closed.json whose rows don't add up is refused, but an edit that balances isn't noticed.
+  Reading and writing the file are tested, with crashes, power cuts and two commands at once.
+- The checksum and the sums in closed.json are checked each time it's read. That doesn't notice an
+  older copy that's put back, or an edit that balances in a file with no checksum, or with a new one.
 - test/large.sh takes 5,000 assets with monthly periods through every command. Each takes about two
   seconds at most, and under 500 MB.

@@ -4,6 +4,7 @@ import io
 import json
 import time
 import ./books { Books }
+import ./checksum
 import ./legacy { Calendar, Legacy, PeriodId }
 import ./register { Register }
 
@@ -17,19 +18,26 @@ pub type Client { pub readonly books: Books, pub readonly register: Register }
 // What a close saves, and the client as it was before, unless there's nothing to close.
 data Closing { contents: List<u8>, before: Client? }
 
+// The file has these books, and a checksum that matches them.
+spec fn holds(contents: [u8], books: Books) -> Bool {
+  checksum.is_wrapped(contents)
+    and checksum.unwrap(contents) is some(text)
+    and json.spells(text, books)
+}
+
 // Starts the record of closed periods, from the old module's figures.
 pub fn adopt(folder: Path, calendar: Calendar, last_day: time.Date) {
   // It saves just what was adopted, and can't replace a record that's already there.
   claim never uses files except [files.read, io.save_new]
   claim before io.save_new(_, contents, _) {
-    last Books.adopt returned adopted and json.spells(contents, adopted)
+    last Books.adopt returned adopted and holds(contents, adopted)
   }
 
   claim if succeeds { io.save_new returned _ }
 
   through = period_ending(calendar, last_day)
   books = Books.adopt(read_register(folder, calendar), calendar, through)
-  io.save_new(books_path(folder), json.encode(books)) catch io.Error { reason: :exists, .. } {
+  io.save_new(books_path(folder), encode_books(books)) catch io.Error { reason: :exists, .. } {
     fail Refusal { message: "this client has already been adopted, and its closed figures stand" }
   }
 }
@@ -69,15 +77,13 @@ fn plan_close(
   }
 
   claim if succeeds and result.before is some(client) {
-    any now: Books {
-      json.spells(result.contents, now) and now.keeps(client.books)
-    }
+    any now: Books { holds(result.contents, now) and now.keeps(client.books) }
   }
 
   // The books that are saved are closed through the day that was asked for, as they were shown.
   claim if succeeds and result.before is some(client) {
     any now: Books {
-      json.spells(result.contents, now)
+      holds(result.contents, now)
         and (last period_ending(_, day) returned ending
           and day == last_day
           and ending == now.closed_through)
@@ -106,7 +112,7 @@ fn plan_close(
 
   var books = copy client.books
   books.close(client.register, through)
-  Closing { contents: json.encode(books).into_bytes(), before: client }
+  Closing { contents: encode_books(books), before: client }
 }
 
 fn books_path(folder: Path) -> Path { "{folder}/closed.json" }
@@ -117,14 +123,26 @@ fn not_adopted() -> Refusal {
   }
 }
 
+fn encode_books(books: Books) -> List<u8> {
+  claim holds(result, books)
+
+  text = json.encode(books)
+  proof checksum.wrapped_books_read_back(text)
+  checksum.wrap(text)
+}
+
 fn decode_books(saved: [u8]) -> Books {
   claim if succeeds {
     last json.decode_saved<Books>(source) returned decoded
-      and source == saved
+      and checksum.unwrap(saved) == source
       and identical(decoded, result)
   }
 
-  books = json.decode_saved<Books>(saved) catch e {
+  text = checksum.unwrap(saved) else fail Refusal {
+    message: "closed.json is damaged: it has changed since it was saved, so restore it",
+  }
+
+  books = json.decode_saved<Books>(text) catch e {
     fail Refusal { message: "closed.json is damaged: {e}" }
   }
 

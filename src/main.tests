@@ -4,6 +4,7 @@ import server/scenarios {
   CommandResult, check_all_or_nothing, check_concurrent, read_file, run_command, start_command,
   wait, write_file,
 }
+import ./checksum
 
 const assets = """
   asset,in_service,cost,final_value,life_months,method,rate
@@ -137,7 +138,8 @@ test "a mistake in the client's files is reported, and no figures are printed" w
 
     saved = read_file("c/closed.json") else panic("it was adopted")
     (good, bad) = each(("33.33", "33.34"), (`through":2019`, `through":120000`))
-    write_file("c/closed.json", saved.replace(good, bad))
+    edited = (checksum.unwrap(saved) else panic("it was just saved")).replace(good, bad)
+    write_file("c/closed.json", each(edited, checksum.wrap(edited), saved.bytes.replace(good, bad)))
     expect run_command("schedule c").stderr.starts_with("handover: closed.json is damaged: ")
   })
 }
@@ -173,6 +175,32 @@ test "closed.json is refused if any digit changes, or any field is lost" with sc
 
       expect run_command("schedule c").stderr.starts_with("handover: closed.json is damaged: ")
     }
+  })
+}
+
+const books_without_checksum =
+  `{"calendar":{"pattern":"yearly","end_month":12,"end_day":31,"week_end":6},`
+    + `"closed_through":2018,"histories":{"lathe":{"closed":[{"period":2018,"balance":`
+    + `{"cost":100.00,"charged":33.33,"disposed":0.00,"remaining":66.67,"final_value":0.00},`
+    + `"rounding":0.00,"catch_up":0.00}],"unbooked_rounding":0.00,"old_asset":`
+    + `{"first_period":2018,"cost":100.00,"final_value":0.00,"life_months":36}}}}`
+
+const books_with_checksum =
+  `{"sha256":"3679a02745535dea841b2c0e9f3c6e3c473fca7a2ef2dbc2686dbaae118622bd","books":`
+    + books_without_checksum
+    + "}"
+
+test "closed.json is read with or without a checksum, and a close gives it one" with scenarios {
+  with_client(() => {
+    write_file(
+      "c/closed.json",
+      each(books_without_checksum.bytes, books_with_checksum.bytes) + each("", "\r\n"),
+    )
+    first_year = "lathe FY2018 closed 0.00 100.00 33.33 0.00 0.00 0.00 66.67"
+    expect report("schedule c")[0] == first_year
+    expect run_command("close c --through 2019-12-31 --accept").exit_code == 0
+    expect report("schedule c")[0] == first_year
+    expect read_file("c/closed.json") is some(saved) and checksum.is_wrapped(saved)
   })
 }
 
