@@ -71,10 +71,12 @@ have if no period were closed.
   now. A client isn't loaded unless assets.csv still lists every asset that has closed figures.
 - `close` changes no closed row, and doesn't change the calendar. For the periods that it closes, it
   records exactly the rows that the schedule had just before, on the same facts.
+- Both close through the period that the old module says ends on the day that was asked for. `close`
+  finds that there's nothing to do only if that period is closed already.
 
 **Adjustments**
 - An adjustment is the whole difference between the closed balance and the recalculated one, at the
-  end of the closed periods. The list of adjustments leaves none out.
+  end of the closed periods. The list of adjustments has each one once, and nothing else.
 - Its rounding is the difference in depreciation that `adopt` found on just the facts that the old
   module knew, until a close books it.
 - Every open period, including the first, ends at its recalculated balance. The first has the
@@ -100,8 +102,8 @@ have if no period were closed.
   call, and refused if it goes below.
 - The lines of `schedule` and `compare`, with their grouping and columns, are tested against plain
   versions. Turning any report into text or CSV is tested on examples.
-- Reading the command line and the CSV files, and finding the period that a date is in, are tested.
-  So is the fact that a valid command is accepted and finishes.
+- Reading the command line and the CSV files, and finding the period of an asset's or an event's
+  date, are tested. So is the fact that a valid command is accepted and finishes.
 - The proofs about `close` go from the bytes of closed.json to the bytes that should replace them.
   Reading and writing the file are tested, with crashes, power cuts and two commands at once.
 - The checksum and the sums in closed.json are checked each time it's read. That doesn't notice an

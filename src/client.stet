@@ -27,10 +27,14 @@ spec fn holds(contents: [u8], books: Books) -> Bool {
 
 // Starts the record of closed periods, from the old module's figures.
 pub fn adopt(folder: Path, calendar: Calendar, last_day: time.Date) {
-  // It saves just what was adopted, and can't replace a record that's already there.
+  // It saves just what was adopted, through the day that was asked for, and can't replace a record
+  // that's already there.
   claim never uses files except [files.read, io.save_new]
   claim before io.save_new(_, contents, _) {
-    last Books.adopt returned adopted and holds(contents, adopted)
+    last Books.adopt returned adopted
+      and holds(contents, adopted)
+      and adopted.calendar == calendar
+      and ends_on(calendar, adopted.closed_through, last_day)
   }
 
   claim if succeeds { io.save_new returned _ }
@@ -80,10 +84,20 @@ fn plan_close(
     any now: Books { holds(result.contents, now) and now.keeps(client.books) }
   }
 
+  // A period is called closed already only if it is.
+  claim if succeeds and result.before is none {
+    last decode_books(source) returned was
+      and source == saved
+      and (last period_ending returned ending
+        and ends_on(was.calendar, ending, last_day)
+        and ending <= was.closed_through)
+  }
+
   // The books that are saved are closed through the day that was asked for, as they were shown.
   claim if succeeds and result.before is some(client) {
     any now: Books {
       holds(result.contents, now)
+        and ends_on(now.calendar, now.closed_through, last_day)
         and (last period_ending(_, day) returned ending
           and day == last_day
           and ending == now.closed_through)
@@ -170,8 +184,17 @@ fn read_register(folder: Path, calendar: Calendar) -> Register {
   }
 }
 
+// The old module has said that this period ends on this day.
+spec fn ends_on(calendar: Calendar, id: Int, last_day: time.Date) -> Bool {
+  any Legacy.period(asked_calendar, asked) returned period {
+    asked_calendar == calendar and asked == id and period.last_day == last_day
+  }
+}
+
 // Closing can't be undone, so the date has to be exact, and can't be in the future.
 fn period_ending(calendar: Calendar, last_day: time.Date) -> PeriodId {
+  claim if succeeds { ends_on(calendar, result, last_day) }
+
   if last_day > time.date(Clock.now()) {
     fail Refusal { message: "{last_day} is in the future, so it can't be closed yet" }
   }

@@ -1,4 +1,5 @@
 import ./books { Books }
+import ./depreciation { Asset }
 import ./history { Adjustment }
 import ./legacy { Calendar, Legacy, PeriodId }
 import ./old_schedule
@@ -89,6 +90,10 @@ spec fn lists(lines: [Line], id: Str, change: Adjustment) -> Bool {
   }
 }
 
+spec fn count_adjusted(books: Books, assets: [MapEntry<Text, Asset>]) -> Int {
+  assets.count(entry => not books.adjustment(entry.key, entry.value).is_zero())
+}
+
 // Lists what the first open period has to take up, for each asset that needs anything.
 pub fn adjustments(books: Books, register: Register) -> Sheet {
   // No adjustment is left off the list.
@@ -98,6 +103,11 @@ pub fn adjustments(books: Books, register: Register) -> Sheet {
     }
   }
 
+  // Nor is anything else on it, or on it twice.
+  claim if succeeds {
+    result.lines.size == count_adjusted(books, register.entry_list())
+  }
+
   first_open = Legacy.period(books.calendar, books.closed_through + 1)
   var sheet = Sheet {
     word_headings: ["Asset", "Period"],
@@ -105,6 +115,9 @@ pub fn adjustments(books: Books, register: Register) -> Sheet {
   }
 
   for id, asset in register {
+    invariant sheet.lines.size + count_adjusted(books, _rest.entry_list())
+      == count_adjusted(books, register.entry_list())
+
     change = books.adjustment(id, asset)
     if change.is_zero() { continue }
 
