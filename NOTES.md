@@ -6,9 +6,17 @@
   disposal, so one that's dated in a closed period is caught up in the first open period. If the
   firm booked those by hand, that would count them twice.
 - **What is the final value after a partial disposal?** Here it shrinks by the share that was
-  disposed of. Otherwise selling most of an asset would leave the rest below its final value.
+  disposed of. Otherwise selling most of an asset would leave the rest below its final value. So if
+  half of an asset with a stated final value of 400.00 is sold, charges go on down to 200.00. Read to
+  the letter, the spec would stop them at 400.00.
 - **Is a difference booked at once, or spread?** Here all of it goes in the first open period,
   however large it is.
+- **Should `--accept` be tied to the list that I saw?** Here it books the adjustments that are due
+  when `close` runs, and prints them. If an amount changes from 2,400 to 24,000 after I ran
+  `adjustments`, the new one is booked, and only a later period can correct it. Instead, `adjustments`
+  could print a code that `--accept` has to repeat, which would change how a close is run.
+- **Can an improvement raise the final value?** Here it can't, so an improvement to land, whose final
+  value is its cost, is all charged as depreciation. Instead, it could state a final value of its own.
 
 ## Rules that must always hold
 1. A figure in a closed period never changes, whatever I enter or correct later.
@@ -43,12 +51,11 @@
 - `compare` shows the old schedule as it stood at `adopt`, so an asset that's entered later has none.
   Its new charge includes the adjustments, which `schedule` shows apart from the charge.
 - A period in which nothing moves has no line, unless it's the asset's first. A financial year is
-  named for the year in which it ends, and a period by its last day.
-- `--accept` books the adjustments that are due when `close` runs, and prints them. If the files have
-  changed since I ran `adjustments`, they may not be the ones that I saw.
+  named for the year in which it ends, and a period by its last day. An asset with no cost has no
+  line at all if it's entered after its first period has closed.
 - If the year ends on the last day of a month (or on 28 February), so does every period. A 4-4-5 year
   ends on the last `--week-end` on or before `--year-end`. Its last period takes any 53rd week, and
-  each period counts as one month.
+  each period counts as one month. Other calendars ignore `--week-end`.
 - `--through` has to be the last day of a period, and no later than today in UTC. Closing a closed
   period again changes nothing, and no period can be reopened.
 - A client's total cost is at most 9,999,999,999,999.99, which is the 15 digits that a spreadsheet

@@ -81,7 +81,8 @@ have if no period were closed.
   module knew, until a close books it.
 - Every open period, including the first, ends at its recalculated balance. The first has the
   rounding and catch-up that are proposed, and no later one has any.
-- An adjustment is booked only if it's accepted. After a close, none is proposed on the same facts.
+- An adjustment is booked only with `--accept`, which accepts whatever is due at that moment. After a
+  close, none is proposed on the same facts.
 
 **Cost, disposals and the final value**
 - In every row, total cost equals depreciation charged, value disposed of and value remaining. The
@@ -108,5 +109,5 @@ have if no period were closed.
   Reading and writing the file are tested, with crashes, power cuts and two commands at once.
 - The checksum and the sums in closed.json are checked each time it's read. That doesn't notice an
   older copy that's put back, or an edit that balances in a file with no checksum, or with a new one.
-- test/large.sh takes 5,000 assets with monthly periods through every command. Each takes about two
+- test/large.sh takes 5,000 assets with monthly periods through every command. Each takes a few
   seconds at most, and under 500 MB.
