@@ -8,14 +8,16 @@ import ./schedule { Row, ascends, standing }
 pub type PeriodMonths = Int where 1 <= it <= 12
 
 // A revised life is the whole life, counted from the start of the asset's first period.
-pub type Change = improvement(Amount) | revised_life(LifeMonths) | disposal(Share)
+pub type Change = improvement(Amount) | revised_life(LifeMonths) | disposal(Share, proceeds: Amount)
 
 // A change takes effect at the start of its period, before that period's charge.
 pub data Event { period: PeriodId, change: Change }
 
 pub fn Event.is_whole_disposal(self) -> Bool {
-  @change is :disposal(share) and share.is_everything()
+  @change is :disposal(share, _) and share.is_everything()
 }
+
+pub const default_class = "General"
 
 // With no rate, the charges are equal.
 pub data Asset {
@@ -24,6 +26,7 @@ pub data Asset {
   final_value: Amount,
   life_months: LifeMonths,
   declining_rate: Rate?,
+  class: Text = default_class,
   events: List<Event> = [],
 } where final_value <= cost and are_in_order(first_period, events)
 
@@ -48,7 +51,7 @@ type Progress {
 }
 
 pub spec fn has_no_disposal(events: [Event]) -> Bool {
-  every event in events { event.change is not :disposal(_) }
+  every event in events { event.change is not :disposal(_, _) }
 }
 
 // The stated cost and each improvement up to a period, in cents.
@@ -68,7 +71,7 @@ pub spec fn final_value(stated: Int, events: [Event], period: Int) -> Int {
 
   last = events.last() else return stated
   before = final_value(stated, events[..events.size - 1], period)
-  if last.period <= period and last.change is :disposal(share) {
+  if last.period <= period and last.change is :disposal(share, _) {
     share.exactly_leaves(before)
   } else {
     before
@@ -95,7 +98,7 @@ spec fn after_events(opening: Int, events: [Event], period: Int) -> Split {
   match last.change {
     :improvement(amount) => Split { ..before, held: before.held + amount.units }
     :revised_life(_) => before
-    :disposal(share) => {
+    :disposal(share, _) => {
       held = share.exactly_leaves(before.held)
       Split { held, disposed: before.disposed + before.held - held }
     }
@@ -103,7 +106,7 @@ spec fn after_events(opening: Int, events: [Event], period: Int) -> Split {
 }
 
 spec fn has_disposal_in(events: [Event], period: Int) -> Bool {
-  any event in events { event.period == period and event.change is :disposal(_) }
+  any event in events { event.period == period and event.change is :disposal(_, _) }
 }
 
 // From the end of one period to the end of the next, each disposal takes its share and nothing else
@@ -207,7 +210,7 @@ fn Progress.apply(edit self, change: Change) {
   match change {
     :improvement(amount) => @balance.improve(amount)
     :revised_life(months) => @life_months = months
-    :disposal(share) => @balance.dispose(share)
+    :disposal(share, _) => @balance.dispose(share)
   }
 
   @restart_spread()

@@ -62,11 +62,8 @@ test "a revised life changes only the charges from its period on" {
 }
 
 test "a partial disposal takes its share of the remaining value and of the final value" {
-  desks = Asset { ..asset(1200, 48), final_value: 200 }.after(2022, :disposal(Share {
-    part: 1,
-    whole: 4,
-  }))
-
+  quarter = Share { part: 1, whole: 4 }
+  desks = Asset { ..asset(1200, 48), final_value: 200 }.after(2022, :disposal(quarter, 0))
   expect charges(desks) == "250.00 250.00 187.50 187.50"
 
   last = balance_at(calculate(desks, 12), 2030)
@@ -74,7 +71,7 @@ test "a partial disposal takes its share of the remaining value and of the final
 }
 
 test "a whole disposal ends the schedule, with no charge in its period" {
-  sold = asset(900, 36).after(2021, :disposal(balance.everything))
+  sold = asset(900, 36).after(2021, :disposal(balance.everything, 0))
   expect charges(sold) == "300.00 0.00"
   expect balance_at(calculate(sold, 12), 2021).disposed == 600
 }
@@ -127,7 +124,7 @@ fn model(asset: Asset, months: Int, periods: Int) -> List<(Int, Int, Int, Int)> 
       match event.change {
         :improvement(amount) => cost += amount.units
         :revised_life(revised) => life = revised
-        :disposal(share) => {
+        :disposal(share, _) => {
           disposed = cost
             - charged
             - nearest((cost - charged - disposed) * (share.whole - share.part), share.whole)

@@ -49,7 +49,7 @@ pub spec fn is_known_as(asset: Asset, known: OldAsset) -> Bool {
     and known.declining_rate == asset.declining_rate
     and known.sold_in
       == asset.events.first_where(
-        event => event.change is :disposal(share) and share.part == share.whole
+        event => event.change is :disposal(share, _) and share.part == share.whole
       )?.period
 }
 
@@ -112,7 +112,7 @@ fn whole_disposal(asset: Asset) -> Event? {
 pub fn as_known(asset: Asset) -> Asset {
   claim every known: OldAsset { is_known_as(result, known) == is_known_as(asset, known) }
   claim every event in result.events {
-    event.change is :disposal(share) and share.part == share.whole
+    event.change is :disposal(share, _) and share.part == share.whole
   }
 
   Asset { ..asset, events: if whole_disposal(asset) is some(sale) { [sale] } else { [] } }

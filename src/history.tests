@@ -46,7 +46,7 @@ test "a final value that's raised above the closed balance writes depreciation b
 }
 
 test "the old module knew of a whole disposal, so only its rounding moves" {
-  sold = Asset { ..lathe, events: [Event { period: 2022, change: :disposal(everything) }] }
+  sold = Asset { ..lathe, events: [Event { period: 2022, change: :disposal(everything, 0) }] }
   expect adjustment_for(sold, sold, 2023) == Adjustment { rounding: 0.01, disposed: -0.01 }
 }
 

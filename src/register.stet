@@ -3,7 +3,7 @@
 import csv
 import time
 import ./balance { Share }
-import ./depreciation { Asset, Change, Event }
+import ./depreciation { Asset, Change, Event, default_class }
 import ./legacy { Calendar, Legacy, LifeMonths, PeriodId }
 import ./money { Amount, Money, Percent, Rate, max_amount }
 
@@ -20,6 +20,7 @@ data AssetRow {
   life_months: LifeMonths,
   method: Method,
   rate: Text?,
+  class: Text?,
 }
 
 data EventRow {
@@ -29,6 +30,7 @@ data EventRow {
   amount: Amount?,
   life_months: LifeMonths?,
   share: Text?,
+  proceeds: Amount?,
 }
 
 type Method = equal | declining
@@ -44,14 +46,15 @@ data DatedEvent { line: Int, date: time.Date, event: Event }
 data Listing { asset: Asset, in_service: time.Date, events: List<DatedEvent> = [] }
 
 pub fn parse(assets_csv: Str, events_csv: Str, calendar: Calendar) -> Register {
-  var listings = Map<Text, Listing>(), total_cost: Amount = 0, register = Register()
+  var listings = Map<Text, Listing>(), register = Register()
+  var total_cost: Amount = 0, total_proceeds: Amount = 0
   in_file("assets.csv", () => {
-    for (line, row) in read_rows<AssetRow>(assets_csv, ["rate"]) {
+    for (line, row) in read_rows<AssetRow>(assets_csv, ["rate", "class"]) {
       if listings.has(row.asset) {
         fail BadLine { line, problem: "{row.asset} is listed twice" }
       }
 
-      add_cost(edit total_cost, row.cost, line)
+      add_to_total(edit total_cost, row.cost, "cost is", line)
       listings[row.asset] = Listing {
         asset: row.to_asset(calendar, line),
         in_service: row.in_service,
@@ -60,12 +63,14 @@ pub fn parse(assets_csv: Str, events_csv: Str, calendar: Calendar) -> Register {
   })
 
   in_file("events.csv", () => {
-    rows = read_rows<EventRow>(events_csv, ["amount", "life_months", "share"], may_be_empty: true)
+    optional_columns = ["amount", "life_months", "share", "proceeds"]
+    rows = read_rows<EventRow>(events_csv, optional_columns, may_be_empty: true)
     for (line, row) in rows {
       edit listing = listings.get(row.asset)
         else fail BadLine { line, problem: "{row.asset} isn't in assets.csv" }
       listing.add_event(row, calendar, line)
-      add_cost(edit total_cost, row.amount else 0, line)
+      add_to_total(edit total_cost, row.amount else 0, "cost is", line)
+      add_to_total(edit total_proceeds, row.proceeds else 0, "proceeds are", line)
     }
 
     for id, listing in listings { register[id] = listing.finish(id) }
@@ -90,7 +95,7 @@ fn Listing.add_event(edit self, row: EventRow, calendar: Calendar, line: Int) {
 // On one day, disposals come first, so that the part that replaces another isn't disposed of too.
 fn Listing.finish(self, id: Str) -> Asset {
   var events = List<Event>()
-  for dated in @events.sorted_by(dated => (dated.date, dated.event.change is not :disposal(_))) {
+  for dated in @events.sorted_by(dated => (dated.date, dated.event.change is not :disposal(_, _))) {
     if events.last() is some(previous) and previous.is_whole_disposal() {
       fail BadLine { line: dated.line, problem: "all of {id} has been disposed of" }
     }
@@ -127,17 +132,26 @@ fn AssetRow.to_asset(self, calendar: Calendar, line: Int) -> Asset {
     final_value: @final_value,
     life_months: @life_months,
     declining_rate,
+    class: @class else default_class,
   }
 }
 
 fn EventRow.to_change(self, line: Int) -> Change {
+  if @proceeds is not none and @event is not :disposal {
+    fail BadLine { line, problem: "only a disposal has proceeds" }
+  }
+
   match (@event, @amount, @life_months, @share) {
     (:improvement, some(amount), none, none) => :improvement(amount)
     (:revised_life, none, some(months), none) => :revised_life(months)
-    (:disposal, none, none, some(text)) => :disposal(parse_share(text) else fail BadLine {
-      line,
-      problem: "a share is written as 25% or 1 of 3, and is above nothing and at most the whole",
-    })
+    (:disposal, none, none, some(text)) => {
+      share = parse_share(text) else fail BadLine {
+        line,
+        problem: "a share is written as 25% or 1 of 3, and is above nothing and at most the whole",
+      }
+
+      :disposal(share, @proceeds else 0)
+    }
     else => fail BadLine { line, problem: "{@event} needs {@event.column()}, and no other value" }
   }
 }
@@ -163,10 +177,10 @@ fn parse_share(text: Str) -> Share? {
   if 0 < part <= whole { Share { part, whole } } else { none }
 }
 
-// One limit on the client's total cost keeps every balance and every column's total in range.
-fn add_cost(edit total: Amount, cost: Amount, line: Int) {
-  total = Amount.of(total + cost)
-    else fail BadLine { line, problem: "the total cost is above {max_amount}" }
+// Limits on the client's total cost and proceeds keep every balance and column's total in range.
+fn add_to_total(edit total: Amount, amount: Amount, subject: Str, line: Int) {
+  total = Amount.of(total + amount)
+    else fail BadLine { line, problem: "the total {subject} above {max_amount}" }
 }
 
 fn period_of(calendar: Calendar, date: time.Date, line: Int) -> PeriodId {

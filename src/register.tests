@@ -3,8 +3,8 @@ const asset_columns = "asset,in_service,cost,final_value,life_months,method,rate
 const event_columns = "asset,date,event,amount,life_months,share\n"
 const van_row = "van,2020-03-01,1000,100,60,declining,25%"
 
-fn problem_with(assets: Str, events: Str = "") -> Text {
-  _ = parse(asset_columns + assets, event_columns + events, yearly) catch e {
+fn problem_with(assets: Str, events: Str = "", headings: Str = event_columns) -> Text {
+  _ = parse(asset_columns + assets, headings + events, yearly) catch e {
     return "{e.file}: {e.problem}"
   }
 
@@ -25,9 +25,9 @@ test "events are put in order of date, and on one day a disposal comes first" {
     life_months: 60,
     declining_rate: 25,
     events: [
-      Event { period: 2021, change: :disposal(Share { part: 125_000, whole: 1_000_000 }) },
+      Event { period: 2021, change: :disposal(Share { part: 125_000, whole: 1_000_000 }, 0) },
       Event { period: 2021, change: :revised_life(72) },
-      Event { period: 2023, change: :disposal(Share { part: 1, whole: 3 }) },
+      Event { period: 2023, change: :disposal(Share { part: 1, whole: 3 }, 0) },
       Event { period: 2023, change: :improvement(50.50) },
     ],
   }
@@ -45,7 +45,7 @@ test "within a period the dates decide, and on one day the file's order does" {
     :revised_life(84),
     :improvement(50),
     :revised_life(72),
-    :disposal(Share { part: 1, whole: 2 }),
+    :disposal(Share { part: 1, whole: 2 }, 0),
   ]
 }
 
@@ -140,6 +140,37 @@ test "the total cost has to fit" {
   expect problem_with(van_row, "van,2021-01-01,improvement,9999999998999.99,,") == "none"
   expect problem_with(van_row, "van,2021-01-01,improvement,9999999999000,,")
     == "events.csv: line 2: the total cost is above 9999999999999.99"
+}
+
+test "a class is read as it's written, and a blank one is General" {
+  (cell, class) = each(("", "General"), ("  ", "General"), (" general ", "general"), ("7", "7"))
+  assets = asset_columns.replace("\n", ",class\n") + "{van_row},{cell}"
+  expect parse(assets, "", yearly)["van"].class == class
+}
+
+const with_proceeds = "asset,date,event,amount,life_months,share,proceeds\n"
+const half_sold = "van,2021-01-01,disposal,,,1 of 2"
+
+test "a disposal's proceeds are zero or more, and blank means zero" {
+  events = "{with_proceeds}{half_sold},12.5\n{half_sold},{each("", " ", "0")}"
+  half = Share { part: 1, whole: 2 }
+  expect parse(asset_columns + van_row, events, yearly)["van"].events.map(event => event.change)
+    == [:disposal(half, 12.50), :disposal(half, 0)]
+  expect problem_with(van_row, "{half_sold},{each("-0.01", "1.001", "free")}", with_proceeds)
+    .starts_with("events.csv: line 2: proceeds")
+}
+
+test "proceeds on another event are refused" {
+  event = "van,2021-01-01,{each("improvement,1,,", "revised_life,,72,")},{each("0", "5")}"
+  expect problem_with(van_row, event, with_proceeds)
+    == "events.csv: line 2: only a disposal has proceeds"
+}
+
+test "the total proceeds have to fit, apart from the total cost" {
+  events = "{half_sold},9999999999999.98\n{half_sold}"
+  expect problem_with(van_row, "{events},0.01", with_proceeds) == "none"
+  expect problem_with(van_row, "{events},0.02", with_proceeds)
+    == "events.csv: line 3: the total proceeds are above 9999999999999.99"
 }
 
 test "whatever is accepted of a damaged register can be calculated" (position: u16, byte: Ascii) {

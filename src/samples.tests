@@ -7,9 +7,16 @@ pub type Price = Money where 0 <= it <= 1_000_000
 pub type Life = Int where 1 <= it <= 60
 pub type Offset = Int where 0 <= it <= 12
 pub type Sevenths = Int where 1 <= it <= 7
-pub type Step = improve(Price) | revise(Life) | sell(Sevenths)
+pub type Step = improve(Price) | revise(Life) | sell(Sevenths, proceeds: Price)
+
+pub table Class | text: Str {
+  general       | "General"
+  plant         | "Plant"
+  office        | "office"
+}
 
 pub data Sample {
+  class: Class,
   start: Offset,
   chargeable: Price,
   final_value: Price,
@@ -28,6 +35,7 @@ pub fn Sample.asset(self, earliest_period: Int = 2020) -> Asset {
     final_value: @final_value,
     life_months: @life_months,
     declining_rate: @declining_rate,
+    class: @class.text,
     events: events.sorted_by(event => event.period),
   }
 }
@@ -36,6 +44,6 @@ fn Step.change(self) -> Change {
   match self {
     :improve(amount) => :improvement(amount)
     :revise(months) => :revised_life(months)
-    :sell(part) => :disposal(Share { part, whole: 7 })
+    :sell(part, proceeds) => :disposal(Share { part, whole: 7 }, proceeds)
   }
 }
