@@ -67,7 +67,7 @@ pub fn Balance.dispose(edit self, share: Share) {
 }
 
 // What's left of an amount once this share is gone, to the nearest cent.
-fn Share.leaves(self, amount: Amount) -> Amount {
+pub fn Share.leaves(self, amount: Amount) -> Amount {
   claim result.units == @exactly_leaves(amount.units)
 
   amount.mul_div(@whole - @part, @whole, :half_up) else never
