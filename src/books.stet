@@ -2,16 +2,22 @@
 // again, so nothing that's entered later can reach them.
 import json { Json }
 import ./depreciation { Asset, final_value, has_no_disposal }
-import ./history { Adjustment, History, as_known, open_periods_agree, tracks }
+import ./history { Adjustment, History, as_known, holding_due, open_periods_agree, tracks }
 import ./legacy { Calendar, PeriodId }
 import ./register { Register }
 import ./schedule {
   Row, ascends, balance_at, dropped_rows_are_ignored, later_rows_are_ignored, standing,
 }
 
+// The first period that each report can show.
+pub data LedgerStart { balances: PeriodId, journal: PeriodId }
+
 pub type Books {
   pub readonly calendar: Calendar,
   pub readonly closed_through: PeriodId,
+  // This is none for books that an earlier version closed, which have no marks until the next
+  // close.
+  pub readonly ledger_start: LedgerStart? = none,
   histories: Map<Text, History>,
 }
   // Only closed periods are on record.
@@ -54,7 +60,8 @@ pub fn Books.adopt(register: Register, calendar: Calendar, through: PeriodId) ->
     histories[id] = History.adopt(asset, calendar.pattern, through)
   }
 
-  Books { calendar, closed_through: through, histories }
+  ledger_start = LedgerStart { balances: 0, journal: through + 1 }
+  Books { calendar, closed_through: through, ledger_start, histories }
 }
 
 // An asset that's new since the last close has an empty history.
@@ -62,7 +69,7 @@ pub fn Books.history(self, id: Str) -> History { @histories.get(id) else History
 
 // The reports go through the register, so an asset that it left out would lose its closed figures.
 pub spec fn Books.is_covered_by(self, register: Register) -> Bool {
-  every id, history in @histories { history.closed.size == 0 or register.has(id) }
+  every id, history in @histories { not history.has_figures() or register.has(id) }
 }
 
 // Finds an asset that has closed figures and is no longer listed, as after a mistyped id.
@@ -70,7 +77,7 @@ pub fn Books.missing_from(self, register: Register) -> Text? {
   claim (result is none) == @is_covered_by(register)
 
   for id, history in @histories {
-    if not history.closed.is_empty() and not register.has(id) { return id }
+    if history.has_figures() and not register.has(id) { return id }
   }
 
   none
@@ -116,7 +123,7 @@ pub fn Books.schedule(self, id: Str, asset: Asset) -> List<Row> {
 
   // The first open period shows the adjustment that's proposed, and no later one shows any.
   spec proposed = @adjustment(id, asset)
-  claim proposed.is_zero() or any row in result { row.period == @closed_through + 1 }
+  claim not proposed.changes_schedule() or any row in result { row.period == @closed_through + 1 }
   claim every row in result {
     if row.period == @closed_through + 1 {
       row.rounding == proposed.rounding and row.catch_up == proposed.catch_up
@@ -180,7 +187,18 @@ pub fn Books.adjustment(self, id: Str, asset: Asset) -> Adjustment {
   )
   claim result.rounding == (@histories.get(id)?.unbooked_rounding else 0)
 
-  @history(id).adjustment(balance_at(@recalculate(asset), @closed_through))
+  history = @history(id)
+  in_schedule = history.adjustment(balance_at(@recalculate(asset), @closed_through))
+  if @ledger_start is none { return in_schedule }
+
+  (booked, due) = (history.booked_holding(), holding_due(asset, @closed_through))
+  holds_cost = history.booked().cost != booked.cost_removed
+  Adjustment {
+    ..in_schedule,
+    cost_removed: due.cost_removed - booked.cost_removed,
+    proceeds: due.proceeds - booked.proceeds,
+    old_class: if holds_cost and booked.class != due.class { booked.class } else { none },
+  }
 }
 
 // Closes more periods with the figures that `schedule` gives, which books the adjustments.
@@ -220,6 +238,9 @@ pub fn Books.close(edit self, register: Register, through: PeriodId) {
 
   @histories = histories
   @closed_through = through
+  if @ledger_start is none {
+    @ledger_start = LedgerStart { balances: through, journal: through + 1 }
+  }
 }
 
 // An asset's history once the periods up to `through` are closed.
@@ -237,7 +258,13 @@ fn Books.history_through(self, id: Str, asset: Asset, through: PeriodId) -> Hist
   proof filter_join(history.closed, open, row => row.period <= through)
   proof filter_all(history.closed, row => row.period <= through)
   proof dropped_rows_are_ignored(rows, through)
-  History { ..history, closed: rows.filter(row => row.period <= through), unbooked_rounding: 0 }
+  History {
+    ..history,
+    closed: rows.filter(row => row.period <= through),
+    unbooked_rounding: 0,
+    marks: history.marks
+      + history.open_marks(asset, @closed_through).filter(mark => mark.period <= through),
+  }
 }
 
 fn Books.recalculate(self, asset: Asset) -> List<Row> {

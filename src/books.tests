@@ -1,4 +1,7 @@
+import ./balance { Share, everything }
+import ./depreciation { Event }
 import ./legacy { Pattern }
+import ./money { Money }
 import ./samples { Offset, Sample }
 
 fn calendar_of(pattern: Pattern) -> Calendar {
@@ -34,6 +37,36 @@ test "an asset that was left out of the closed periods is caught up in the first
 test "only an asset with closed figures is missed" {
   expect Books.adopt(only(lathe), calendar_of(:yearly), 2020).missing_from(Register()) == "lathe"
   expect Books.adopt(only(lathe), calendar_of(:yearly), 2019).missing_from(Register()) is none
+}
+
+test "an asset with no rows is missed if it has closed proceeds" {
+  proceeds = each(0, 5)
+  scrap = Event { period: 2021, change: :disposal(everything, Money(proceeds)) }
+  var books = Books.adopt(Register(), calendar_of(:yearly), 2020)
+  books.close(only(Asset { ..lathe, cost: 0, class: "Plant", events: [scrap] }), 2021)
+  expect (books.missing_from(Register()) is none) == (proceeds == 0)
+}
+
+const sale = Event { period: 2021, change: :disposal(everything, 40) }
+
+test "adopting fixes a whole disposal's stated cost and proceeds, and no other event's" {
+  sold = Asset {
+    ..lathe,
+    events: [
+      Event { period: 2021, change: :improvement(20) },
+      Event { period: 2021, change: :disposal(Share { part: 1, whole: 4 }, 7) },
+      sale,
+    ],
+  }
+
+  expect Books.adopt(only(sold), calendar_of(:yearly), 2021).adjustment("lathe", sold)
+    == Adjustment { cost: 20, disposed: 20, cost_removed: 20, proceeds: 7 }
+}
+
+test "a change of class is no adjustment if no cost is held" {
+  sold = Asset { ..lathe, events: [sale] }
+  books = Books.adopt(only(sold), calendar_of(:yearly), each(2019, 2021))
+  expect books.adjustment("lathe", Asset { ..sold, class: "Plant" }).is_zero()
 }
 
 test "saved books that break a rule aren't read" {

@@ -2,8 +2,10 @@
 //
 // The closed rows are kept as they are, and the open rows have the recalculated balances. So any
 // difference between the two lands in the first open period, and nowhere else.
+import json { Json }
 import ./balance { Balance }
 import ./depreciation { Asset, Event }
+import ./holdings { Holding, Mark, are_in_order, holding_at }
 import ./legacy { Legacy, OldAsset, OldEntry, Pattern, PeriodId }
 import ./money { CatchUp, Difference, Money }
 import ./old_schedule
@@ -16,7 +18,29 @@ pub data History {
   // The old module's rounding difference, until a close books it.
   unbooked_rounding: Difference = 0,
   old_asset: OldAsset? = none,  // What the old module knew at the handover.
+  marks: List<Mark> = [],       // The class, cost removed and proceeds in the closed periods.
+} where is_in_order(closed) and are_in_order(marks)
+
+// The version stops an earlier build, whose close would drop the fields that it doesn't know.
+pub History is Json {
+  version = 2
+
+  fn upgrade(take old: HistoryV1) -> History {
+    History {
+      closed: old.closed,
+      unbooked_rounding: old.unbooked_rounding,
+      old_asset: old.old_asset,
+    }
+  }
+}
+
+data HistoryV1 {
+  closed: List<Row> = [],
+  unbooked_rounding: Difference = 0,
+  old_asset: OldAsset? = none,
 } where is_in_order(closed)
+
+pub HistoryV1 is Json
 
 // What has to be added to the closed figures to reach the recalculated ones. `rounding` and
 // `catch_up` are both depreciation.
@@ -25,9 +49,16 @@ pub data Adjustment {
   rounding: Difference = 0,
   catch_up: CatchUp = 0,
   disposed: Difference = 0,
+  cost_removed: Difference = 0,
+  proceeds: Difference = 0,
+  old_class: Text? = none,  // The class that a transfer leaves.
 }
 
 pub fn Adjustment.is_zero(self) -> Bool { self == Adjustment {} }
+
+pub fn Adjustment.changes_schedule(self) -> Bool {
+  @cost != 0 or @rounding != 0 or @catch_up != 0 or @disposed != 0
+}
 
 // The change in the value remaining.
 pub fn Adjustment.remaining(self) -> Money { @cost - @rounding - @catch_up - @disposed }
@@ -101,6 +132,7 @@ pub fn History.adopt(asset: Asset, pattern: Pattern, closed_through: PeriodId) -
     unbooked_rounding: balance_at(new_rows, closed_through).charged
       - balance_at(old_rows, closed_through).charged,
     old_asset,
+    marks: holdings.calculate(as_known(asset)).filter(mark => mark.period <= closed_through),
   }
 }
 
@@ -121,7 +153,16 @@ pub fn as_known(asset: Asset) -> Asset {
 // The balance at the end of the closed periods.
 pub fn History.booked(self) -> Balance { @closed.last()?.balance else Balance.zero() }
 
-// `due` is the recalculated balance at the end of the closed periods.
+pub fn History.booked_holding(self) -> Holding { @marks.last()?.holding else Holding {} }
+
+// An asset with no cost may have no rows, and still have been sold for something.
+pub fn History.has_figures(self) -> Bool {
+  not @closed.is_empty()
+    or @marks.any(mark => mark.holding.cost_removed != 0 or mark.holding.proceeds != 0)
+}
+
+// The part of the adjustment that's in the schedule. `due` is the recalculated balance at the end
+// of the closed periods.
 pub fn History.adjustment(self, due: Balance) -> Adjustment {
   claim result.leads(@booked(), due)
   claim result.rounding == @unbooked_rounding
@@ -157,7 +198,7 @@ pub fn History.open_rows(self, recalculated: [Row], closed_through: PeriodId) ->
   claim tracks(result, recalculated, closed_through)
 
   adjustment = @adjustment(balance_at(recalculated, closed_through))
-  if adjustment.is_zero() {
+  if not adjustment.changes_schedule() {
     return recalculated.filter(row => row.period > closed_through)
   }
 
@@ -172,6 +213,23 @@ pub fn History.open_rows(self, recalculated: [Row], closed_through: PeriodId) ->
   ]
   rows.append(recalculated.filter(row => row.period > first_open))
   rows
+}
+
+// The holding that the first open period starts from. It has the asset's present class, even if the
+// asset isn't in service yet.
+pub fn holding_due(asset: Asset, closed_through: PeriodId) -> Holding {
+  Holding { ..holding_at(holdings.calculate(asset), closed_through), class: asset.class }
+}
+
+// The marks that follow the closed ones.
+pub fn History.open_marks(self, asset: Asset, closed_through: PeriodId) -> List<Mark> {
+  due = holding_due(asset, closed_through)
+  var marks = List<Mark>()
+  if due != @booked_holding() {
+    marks.push(Mark { period: closed_through + 1, holding: due })
+  }
+
+  marks + holdings.calculate(asset).filter(mark => mark.period > closed_through)
 }
 
 // Once the first open period has taken up any difference, the periods that have no row agree too.

@@ -263,17 +263,17 @@ test "a comparison matches in the closed years, and shows where the schedules pa
 
 test "old rounding is proposed apart from what was entered late" with scenarios {
   with_adopted_client(() => {
-    expect report("adjustments c") == ["lathe 2020-12-31 0.00 0.01 0.00 0.00 -0.01"]
+    expect report("adjustments c") == ["lathe 2020-12-31  0.00 0.01 0.00 0.00 -0.01 0.00 0.00"]
 
     write_file(
       "c/events.csv",
       "{no_events}van,2019-06-01,disposal,,,10%\nlathe,2019-03-01,improvement,50,,\n",
     )
     expect run_command("adjustments c").stdout == """
-      Asset  Period       Cost  Rounding  Catch-up  Disposed  Remaining
-      lathe  2020-12-31  50.00      0.01     25.00      0.00      24.99
-      van    2020-12-31   0.00      0.00   -400.00  1,000.00    -600.00
-      Total              50.00      0.01   -375.00  1,000.00    -575.01
+      Asset  Period      Old class   Cost  Rounding  Catch-up  Disposed  Remaining  Cost removed  Proceeds
+      lathe  2020-12-31             50.00      0.01     25.00      0.00      24.99          0.00      0.00
+      van    2020-12-31              0.00      0.00   -400.00  1,000.00    -600.00      1,000.00      0.00
+      Total                         50.00      0.01   -375.00  1,000.00    -575.01      1,000.00      0.00
 
       """
   })
@@ -319,6 +319,59 @@ test "closing several periods fixes the figures that were shown for all of them"
     expect report("schedule c --asset van")
       == shown[..3].map(line => line.replace("open", "closed"))
         + ["van FY2022 open 2160.00 0.00 580.00 0.00 -720.00 1800.00 500.00"]
+  })
+}
+
+const sales = "asset,date,event,share,proceeds\n"
+
+fn classed(lathe: Str, van: Str) -> Text {
+  assets
+    .replace("rate", "rate,class")
+    .replace("equal,", "equal,,{lathe}")
+    .replace("40%", "40%,{van}")
+}
+
+test "a class, cost removed or proceeds needs --accept, and isn't in the schedules" with scenarios {
+  (file, contents, line) = each(
+    ("c/assets.csv", classed("Plant", "General"), "General 0.00 0.00 0.00 0.00 0.00 0.00 0.00"),
+    (
+      "c/events.csv",
+      "{sales}lathe,2022-01-01,disposal,30%,5\n",
+      " 0.00 0.00 0.00 0.00 0.00 5.00 0.00",
+    ),
+    (
+      "c/events.csv",
+      "{sales}lathe,2022-01-01,disposal,25%,\n",
+      " 0.00 0.00 0.00 0.00 0.00 0.00 -5.00",
+    ),
+  )
+  with_adopted_client(() => {
+    write_file("c/events.csv", "{sales}lathe,2022-01-01,disposal,25%,5\n")
+    expect run_command("close c --through 2023-12-31 --accept").exit_code == 0
+    shown = (report("schedule c"), report("compare c"))
+    expect report("schedule c --asset lathe").size == 3
+
+    write_file(file, contents)
+    expect report("adjustments c") == ["lathe 2024-12-31 {line}"]
+    expect run_command("close c --through 2024-12-31").stderr.contains("add --accept")
+    expect run_command("close c --through 2024-12-31 --accept").exit_code == 0
+    expect report("adjustments c").is_empty()
+    expect (report("schedule c"), report("compare c")) == shown
+  })
+}
+
+test "an earlier version's books take classes and proceeds with no adjustment" with scenarios {
+  with_client(() => {
+    write_file("c/closed.json", books_with_checksum)
+    write_file("c/assets.csv", classed("Plant", ""))
+    write_file("c/events.csv", "{sales}lathe,2018-06-01,disposal,1 of 99999,5\n")
+    expect run_command("close c --through 2019-12-31")
+      == CommandResult { stdout: "No adjustments are needed.\nClosed through 2019-12-31.\n" }
+    expect report("adjustments c").is_empty()
+
+    write_file("c/assets.csv", assets)
+    write_file("c/events.csv", no_events)
+    expect report("adjustments c") == ["lathe 2020-12-31 Plant 0.00 0.00 0.00 0.00 0.00 0.00 -5.00"]
   })
 }
 

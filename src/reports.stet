@@ -80,13 +80,17 @@ pub fn comparison(books: Books, register: Register, grouping: Grouping) -> Sheet
 
 spec fn lists(lines: [Line], id: Str, change: Adjustment) -> Bool {
   any line in lines {
-    line.words.first() == id
-      and line.amounts is [cost, rounding, catch_up, disposed, remaining]
+    line.words is [asset, _, old_class]
+      and asset == id
+      and old_class == (change.old_class else "")
+      and line.amounts is [cost, rounding, catch_up, disposed, remaining, cost_removed, proceeds]
       and cost == change.cost
       and rounding == change.rounding
       and catch_up == change.catch_up
       and disposed == change.disposed
       and cost == rounding + catch_up + disposed + remaining
+      and cost_removed == change.cost_removed
+      and proceeds == change.proceeds
   }
 }
 
@@ -110,8 +114,10 @@ pub fn adjustments(books: Books, register: Register) -> Sheet {
 
   first_open = Legacy.period(books.calendar, books.closed_through + 1)
   var sheet = Sheet {
-    word_headings: ["Asset", "Period"],
-    amount_headings: ["Cost", "Rounding", "Catch-up", "Disposed", "Remaining"],
+    word_headings: ["Asset", "Period", "Old class"],
+    amount_headings: [
+      "Cost", "Rounding", "Catch-up", "Disposed", "Remaining", "Cost removed", "Proceeds",
+    ],
   }
 
   for id, asset in register {
@@ -122,8 +128,16 @@ pub fn adjustments(books: Books, register: Register) -> Sheet {
     if change.is_zero() { continue }
 
     sheet.lines.push(Line {
-      words: [id, "{first_open.last_day}"],
-      amounts: [change.cost, change.rounding, change.catch_up, change.disposed, change.remaining()],
+      words: [id, "{first_open.last_day}", change.old_class else ""],
+      amounts: [
+        change.cost,
+        change.rounding,
+        change.catch_up,
+        change.disposed,
+        change.remaining(),
+        change.cost_removed,
+        change.proceeds,
+      ],
     })
   }
 
