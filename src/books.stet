@@ -3,6 +3,7 @@
 import json { Json }
 import ./depreciation { Asset, final_value, has_no_disposal }
 import ./history { Adjustment, History, as_known, holding_due, open_periods_agree, tracks }
+import ./ledger { Ledger }
 import ./legacy { Calendar, PeriodId }
 import ./register { Register }
 import ./schedule {
@@ -199,6 +200,19 @@ pub fn Books.adjustment(self, id: Str, asset: Asset) -> Adjustment {
     proceeds: due.proceeds - booked.proceeds,
     old_class: if holds_cost and booked.class != due.class { booked.class } else { none },
   }
+}
+
+// An asset's closed figures, and then the ones that closing would fix.
+pub fn Books.ledger(self, id: Str, asset: Asset) -> Ledger {
+  history = @history(id)
+  Ledger {
+    rows: @schedule(id, asset),
+    marks: history.marks + history.open_marks(asset, @closed_through),
+  }
+}
+
+pub fn Books.ledgers(self, register: Register) -> List<Ledger> {
+  register.map((id, asset) => @ledger(id, asset))
 }
 
 // Closes more periods with the figures that `schedule` gives, which books the adjustments.

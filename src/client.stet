@@ -3,7 +3,7 @@
 import io
 import json
 import time
-import ./books { Books }
+import ./books { Books, LedgerStart }
 import ./checksum
 import ./legacy { Calendar, Legacy, PeriodId }
 import ./register { Register }
@@ -39,7 +39,7 @@ pub fn adopt(folder: Path, calendar: Calendar, last_day: time.Date) {
 
   claim if succeeds { io.save_new returned _ }
 
-  through = period_ending(calendar, last_day)
+  through = period_to_close(calendar, last_day)
   books = Books.adopt(read_register(folder, calendar), calendar, through)
   io.save_new(books_path(folder), encode_books(books)) catch io.Error { reason: :exists, .. } {
     fail Refusal { message: "this client has already been adopted, and its closed figures stand" }
@@ -114,7 +114,7 @@ fn plan_close(
   }
 
   client = with_register(folder, decode_books(saved))
-  through = period_ending(client.books.calendar, last_day)
+  through = period_to_close(client.books.calendar, last_day)
   if through <= client.books.closed_through { return Closing { contents: saved, before: none } }
 
   if not accepts_adjustments
@@ -127,6 +127,25 @@ fn plan_close(
   var books = copy client.books
   books.close(client.register, through)
   Closing { contents: encode_books(books), before: client }
+}
+
+// The period that ends on `last_day`, if the books have balances for it.
+pub fn Client.balances_period(self, last_day: time.Date) -> PeriodId {
+  start = @ledger_start().balances
+  period = period_ending(@books.calendar, last_day)
+  if period < start {
+    fail Refusal {
+      message: "this client's balances start at {Legacy.period(@books.calendar, start).last_day}",
+    }
+  }
+
+  period
+}
+
+fn Client.ledger_start(self) -> LedgerStart {
+  @books.ledger_start else fail Refusal {
+    message: "an earlier version closed these books, so close another period first",
+  }
 }
 
 fn books_path(folder: Path) -> Path { "{folder}/closed.json" }
@@ -192,12 +211,18 @@ spec fn ends_on(calendar: Calendar, id: Int, last_day: time.Date) -> Bool {
 }
 
 // Closing can't be undone, so the date has to be exact, and can't be in the future.
-fn period_ending(calendar: Calendar, last_day: time.Date) -> PeriodId {
+fn period_to_close(calendar: Calendar, last_day: time.Date) -> PeriodId {
   claim if succeeds { ends_on(calendar, result, last_day) }
 
   if last_day > time.date(Clock.now()) {
     fail Refusal { message: "{last_day} is in the future, so it can't be closed yet" }
   }
+
+  period_ending(calendar, last_day)
+}
+
+fn period_ending(calendar: Calendar, last_day: time.Date) -> PeriodId {
+  claim if succeeds { ends_on(calendar, result, last_day) }
 
   id = Legacy.period_of(calendar, last_day)
   period = Legacy.period(calendar, id)

@@ -20,6 +20,7 @@ type Command =
   | compare(client: cli.File, View)        // set the schedules beside the old module's
   | adjustments(client: cli.File, Format)  // propose adjustments for the first open period
   | close(client: cli.File, Close)         // close more periods, with the new figures
+  | balances(client: cli.File, Balances)   // print each class's cost and accumulated depreciation
 
 data Adopt {
   periods: Pattern,               // how the year is divided
@@ -41,6 +42,11 @@ data Format {
 data Close {
   through: time.Date,  // the last day of the last period to close
   accept: Bool,        // book the proposed adjustments
+}
+
+data Balances {
+  through: time.Date,  // the last day of a period, open or closed
+  csv: Bool,           // print CSV
 }
 
 data YearEnd { month: Month, day: Day }
@@ -72,6 +78,7 @@ Adopt is cli.Cli {
 
 Format is cli.Cli
 Close is cli.Cli { through as "--through DATE" }
+Balances is cli.Cli { through as "--through DATE" }
 View is cli.Cli { asset as "--asset ID", grouping as "--by" }
 
 // Nothing else writes a file.
@@ -106,6 +113,11 @@ fn run(command: Command) -> Text {
       booked = reports.adjustments(before.books, before.register)
       describe_adjustments(booked) + "Closed through {options.through}.\n"
     }
+    :balances(folder, options) => {
+      loaded = client.load(folder.path())
+      period = loaded.balances_period(options.through)
+      render_with_total(reports.balances(loaded.books, loaded.register, period), options.csv)
+    }
   }
 }
 
@@ -134,6 +146,11 @@ fn View.chosen(self, register: Register) -> Register {
 
 fn render(sheet: Sheet, as_csv: Bool) -> Text {
   if as_csv { sheet.csv() } else { sheet.text() }
+}
+
+// CSV has no total, which would spoil a spreadsheet's own.
+fn render_with_total(sheet: Sheet, as_csv: Bool) -> Text {
+  if as_csv { sheet.csv() } else { sheet.with_total().text() }
 }
 
 fn report_error(exit_code: u8, message: Str) -> u8 {

@@ -33,11 +33,16 @@ fn with_adopted_client(scene: fn()) {
   })
 }
 
+// Returns what a command prints, which has to succeed.
+fn output(command: Str) -> Text {
+  result = run_command(command)
+  expect (result.exit_code, result.stderr) == (0, "")
+  result.stdout
+}
+
 // Returns a report's CSV lines without the headings, and with spaces between their cells.
 fn report(command: Str) -> List<Text> {
-  result = run_command("{command} --csv")
-  expect (result.exit_code, result.stderr) == (0, "")
-  csv.rows(result.stdout, ',')[1..].map(cells => cells.join(" "))
+  csv.rows(output("{command} --csv"), ',')[1..].map(cells => cells.join(" "))
 }
 
 fn refused(message: Str) -> CommandResult {
@@ -372,6 +377,129 @@ test "an earlier version's books take classes and proceeds with no adjustment" w
     write_file("c/assets.csv", assets)
     write_file("c/events.csv", no_events)
     expect report("adjustments c") == ["lathe 2020-12-31 Plant 0.00 0.00 0.00 0.00 0.00 0.00 -5.00"]
+  })
+}
+
+const shop_assets = """
+  asset,in_service,cost,final_value,life_months,method,rate,class
+  van,2024-01-10,24000.00,0.00,48,equal,,Vehicles
+  laptops,2025-01-20,5000.00,300.00,36,equal,,Office
+  desk,2024-01-01,1200.00,0.00,60,equal,,Office
+  tills,2021-05-03,1200.01,0.00,3,equal,,
+  press,2026-01-05,12000.00,0.00,60,equal,,Office
+
+  """
+
+const shop_events = """
+  asset,date,event,amount,life_months,share,proceeds
+  van,2026-02-15,disposal,,,100%,13000.00
+  laptops,2025-08-01,disposal,,,1 of 3,900.00
+  desk,2025-05-01,disposal,,,100%,500.00
+  tills,2026-03-01,disposal,,,1 of 2,
+  press,2026-05-20,improvement,1900.00,,,
+
+  """
+
+// A client with several classes, and with disposals on both sides of the handover.
+fn with_shop(scene: fn()) {
+  with_client(() => {
+    write_file("c/assets.csv", shop_assets)
+    write_file("c/events.csv", shop_events)
+    expect output("adopt c --periods quarterly --year-end 12-31 --through 2025-12-31")
+      == "Closed through 2025-12-31 with the old module's figures.\n"
+    scene()
+  })
+}
+
+// The press moves to another class, and the van brought in less.
+fn correct_shop() {
+  write_file("c/assets.csv", shop_assets.trim_suffix("Office\n") + "Plant\n")
+  write_file("c/events.csv", shop_events.replace("13000.00", "11500.00"))
+}
+
+test "the list of adjustments has transfers, cost removed and proceeds" with scenarios {
+  with_shop(() => {
+    expect output("close c --through 2026-03-31 --accept") == """
+      Asset    Period      Old class  Cost  Rounding  Catch-up  Disposed  Remaining  Cost removed  Proceeds
+      laptops  2026-03-31             0.00     -0.01   -261.12  1,405.56  -1,144.43      1,666.67    900.00
+      Total                           0.00     -0.01   -261.12  1,405.56  -1,144.43      1,666.67    900.00
+      Closed through 2026-03-31.
+
+      """
+    correct_shop()
+    expect output("adjustments c") == """
+      Asset  Period      Old class  Cost  Rounding  Catch-up  Disposed  Remaining  Cost removed   Proceeds
+      van    2026-06-30             0.00      0.00      0.00      0.00       0.00          0.00  -1,500.00
+      press  2026-06-30  Office     0.00      0.00      0.00      0.00       0.00          0.00       0.00
+      Total                         0.00      0.00      0.00      0.00       0.00          0.00  -1,500.00
+
+      """
+  })
+}
+
+test "balances are as they were closed, and then as they're corrected" with scenarios {
+  with_shop(() => {
+    adopted = output("balances c --through 2025-12-31")
+    expect adopted == """
+      Class          Cost  Accumulated depreciation  Remaining
+      General    1,200.01                  1,200.01       0.00
+      Office     5,000.00                  1,566.68   3,433.32
+      Vehicles  24,000.00                 12,000.00  12,000.00
+      Total     30,200.01                 14,766.69  15,433.32
+
+      """
+    shown = output("balances c --through 2026-03-31")
+    _ = output("close c --through 2026-03-31 --accept")
+    correct_shop()
+    expect output("balances c --through 2025-12-31") == adopted
+    expect output("balances c --through 2026-03-31") == shown
+    expect output("balances c --through 2026-06-30") == """
+      Class         Cost  Accumulated depreciation  Remaining
+      General     600.01                    600.01       0.00
+      Office    3,333.33                  1,566.66   1,766.67
+      Plant    13,900.00                  1,300.00  12,600.00
+      Total    17,833.34                  3,466.67  14,366.67
+
+      """
+  })
+}
+
+test "balances need the end of a period, however early or late" with scenarios {
+  with_adopted_client(() => {
+    expect run_command("balances c --through 2019-12-30")
+      == refused("2019-12-30 doesn't end a period: it's in 2019-01-01 to 2019-12-31")
+    expect report("balances c --through 9999-12-31") == ["General 10100.00 9100.00 1000.00"]
+    expect report("balances c --through 1000-12-31").is_empty()
+    expect output("balances c --through 1000-12-31") == """
+      Class  Cost  Accumulated depreciation  Remaining
+      Total  0.00                      0.00       0.00
+
+      """
+  })
+}
+
+test "classes match exactly, and sort by character code" with scenarios {
+  (first, second) = each(("Plant", "plant"), ("Z", "a"), ("10", "9"), ("z", "É"))
+  with_adopted_client(() => {
+    write_file("c/assets.csv", classed(second, first))
+    expect report("balances c --through 2020-12-31")
+      == ["{first} 10000.00 6400.00 3600.00", "{second} 100.00 100.00 0.00"]
+  })
+}
+
+const close_first = "an earlier version closed these books, so close another period first"
+
+test "an earlier version's books have balances from the end of their next close" with scenarios {
+  with_client(() => {
+    write_file("c/closed.json", books_with_checksum)
+    _ = output("close c --through 2018-12-31")
+    expect run_command("balances c --through 2020-12-31") == refused(close_first)
+
+    _ = output("close c --through 2020-12-31")
+    if each(false, true) { _ = output("close c --through 2021-12-31") }
+    expect run_command("balances c --through 2019-12-31")
+      == refused("this client's balances start at 2020-12-31")
+    expect report("balances c --through 2020-12-31") == ["General 10100.00 6500.00 3600.00"]
   })
 }
 

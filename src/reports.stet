@@ -1,6 +1,7 @@
 import ./books { Books }
 import ./depreciation { Asset }
 import ./history { Adjustment }
+import ./ledger
 import ./legacy { Calendar, Legacy, PeriodId }
 import ./old_schedule
 import ./register { Register }
@@ -138,6 +139,27 @@ pub fn adjustments(books: Books, register: Register) -> Sheet {
         change.cost_removed,
         change.proceeds,
       ],
+    })
+  }
+
+  sheet
+}
+
+// Lists each class that holds cost at the end of a period.
+pub fn balances(books: Books, register: Register, period: PeriodId) -> Sheet {
+  var sheet = Sheet {
+    word_headings: ["Class"],
+    amount_headings: ["Cost", "Accumulated depreciation", "Remaining"],
+  }
+
+  totals = ledger.balances(books.ledgers(register), period)
+  for class in totals.keys().sorted() {
+    total = totals[class]
+    if total.cost_held == 0 { continue }
+
+    sheet.lines.push(Line {
+      words: [class],
+      amounts: [total.cost_held, total.accumulated, total.cost_held - total.accumulated],
     })
   }
 

@@ -1,0 +1,34 @@
+// One asset's figures for the journal and the balances, in closed and open periods alike.
+import ./balance { Balance }
+import ./holdings { Holding, Mark, are_in_order, holding_at }
+import ./money { Money }
+import ./schedule { Row, balance_at, is_in_order }
+
+pub data Ledger { rows: List<Row>, marks: List<Mark> }
+  where is_in_order(rows) and are_in_order(marks)
+
+// Where an asset stands at the end of a period.
+pub data Position { balance: Balance, holding: Holding }
+
+pub fn Ledger.position(self, period: Int) -> Position {
+  Position { balance: balance_at(@rows, period), holding: holding_at(@marks, period) }
+}
+
+pub fn Position.cost_held(self) -> Money { @balance.cost - @holding.cost_removed }
+
+pub fn Position.accumulated(self) -> Money { @cost_held() - @balance.remaining }
+
+pub data ClassBalance { cost_held: Money = 0, accumulated: Money = 0 }
+
+// Adds up each class's assets, at the end of a period.
+pub fn balances(ledgers: [Ledger], period: Int) -> Map<Text, ClassBalance> {
+  var totals = Map<Text, ClassBalance>()
+  for ledger in ledgers {
+    position = ledger.position(period)
+    edit total = totals.get_or_insert(position.holding.class, ClassBalance {})
+    total.cost_held += position.cost_held()
+    total.accumulated += position.accumulated()
+  }
+
+  totals
+}
