@@ -208,7 +208,16 @@ pub fn Books.ledger(self, id: Str, asset: Asset) -> Ledger {
   Ledger {
     rows: @schedule(id, asset),
     marks: history.marks + history.open_marks(asset, @closed_through),
+    adjustments: @adjustments(id, asset),
   }
+}
+
+// The adjustments that have been booked, and any that's proposed.
+fn Books.adjustments(self, id: Str, asset: Asset) -> Map<PeriodId, Adjustment> {
+  var adjustments = @history(id).adjustments
+  proposed = @adjustment(id, asset)
+  if not proposed.is_zero() { adjustments[@closed_through + 1] = proposed }
+  adjustments
 }
 
 pub fn Books.ledgers(self, register: Register) -> List<Ledger> {
@@ -278,6 +287,7 @@ fn Books.history_through(self, id: Str, asset: Asset, through: PeriodId) -> Hist
     unbooked_rounding: 0,
     marks: history.marks
       + history.open_marks(asset, @closed_through).filter(mark => mark.period <= through),
+    adjustments: @adjustments(id, asset),
   }
 }
 

@@ -129,6 +129,24 @@ fn plan_close(
   Closing { contents: encode_books(books), before: client }
 }
 
+// The first and last of the periods that end on or between two dates. If there are none, the last
+// comes before the first.
+pub fn Client.journal_periods(self, from: time.Date, through: time.Date) -> (PeriodId, PeriodId) {
+  (calendar, start) = (@books.calendar, @ledger_start().journal)
+  first = Legacy.period_of(calendar, from)
+  var last = Legacy.period_of(calendar, through)
+  if Legacy.period(calendar, last).last_day > through { last -= 1 }
+
+  if first <= last and first < start {
+    posted_through = Legacy.period(calendar, start - 1).last_day
+    fail Refusal {
+      message: "the periods through {posted_through} are already posted, so start after that",
+    }
+  }
+
+  (first, last)
+}
+
 // The period that ends on `last_day`, if the books have balances for it.
 pub fn Client.balances_period(self, last_day: time.Date) -> PeriodId {
   start = @ledger_start().balances

@@ -18,7 +18,8 @@ pub data History {
   // The old module's rounding difference, until a close books it.
   unbooked_rounding: Difference = 0,
   old_asset: OldAsset? = none,  // What the old module knew at the handover.
-  marks: List<Mark> = [],       // The class, cost removed and proceeds in the closed periods.
+  marks: List<Mark> = [],  // The class, cost removed and proceeds in the closed periods.
+  adjustments: Map<PeriodId, Adjustment> = Map(),  // By the period that booked each one.
 } where is_in_order(closed) and are_in_order(marks)
 
 // The version stops an earlier build, whose close would drop the fields that it doesn't know.
@@ -158,6 +159,7 @@ pub fn History.booked_holding(self) -> Holding { @marks.last()?.holding else Hol
 // An asset with no cost may have no rows, and still have been sold for something.
 pub fn History.has_figures(self) -> Bool {
   not @closed.is_empty()
+    or not @adjustments.is_empty()
     or @marks.any(mark => mark.holding.cost_removed != 0 or mark.holding.proceeds != 0)
 }
 

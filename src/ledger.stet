@@ -1,10 +1,12 @@
 // One asset's figures for the journal and the balances, in closed and open periods alike.
 import ./balance { Balance }
+import ./history { Adjustment }
 import ./holdings { Holding, Mark, are_in_order, holding_at }
+import ./legacy { PeriodId }
 import ./money { Money }
 import ./schedule { Row, balance_at, is_in_order }
 
-pub data Ledger { rows: List<Row>, marks: List<Mark> }
+pub data Ledger { rows: List<Row>, marks: List<Mark>, adjustments: Map<PeriodId, Adjustment> }
   where is_in_order(rows) and are_in_order(marks)
 
 // Where an asset stands at the end of a period.
@@ -12,6 +14,18 @@ pub data Position { balance: Balance, holding: Holding }
 
 pub fn Ledger.position(self, period: Int) -> Position {
   Position { balance: balance_at(@rows, period), holding: holding_at(@marks, period) }
+}
+
+// What a period takes up for the ones before it.
+pub fn Ledger.adjustment(self, period: PeriodId) -> Adjustment {
+  @adjustments.get(period) else Adjustment {}
+}
+
+// Whether the asset may have anything to post, in this period or a later one.
+pub fn Ledger.reaches(self, period: Int) -> Bool {
+  (@rows.last() is some(row) and row.period >= period)
+    or (@marks.last() is some(mark) and mark.period >= period)
+    or @adjustments.any((booked_in, _) => booked_in >= period)
 }
 
 pub fn Position.cost_held(self) -> Money { @balance.cost - @holding.cost_removed }

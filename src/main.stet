@@ -20,6 +20,7 @@ type Command =
   | compare(client: cli.File, View)        // set the schedules beside the old module's
   | adjustments(client: cli.File, Format)  // propose adjustments for the first open period
   | close(client: cli.File, Close)         // close more periods, with the new figures
+  | journal(client: cli.File, Journal)     // print the entries to post to the ledger
   | balances(client: cli.File, Balances)   // print each class's cost and accumulated depreciation
 
 data Adopt {
@@ -43,6 +44,13 @@ data Close {
   through: time.Date,  // the last day of the last period to close
   accept: Bool,        // book the proposed adjustments
 }
+
+data Journal {
+  from: time.Date,     // show the periods that end on or after this day
+  through: time.Date,  // and on or before this one
+  asset: Text?,        // show only this asset
+  csv: Bool,           // print CSV
+} where from <= through, "--from is after --through"
 
 data Balances {
   through: time.Date,  // the last day of a period, open or closed
@@ -78,6 +86,11 @@ Adopt is cli.Cli {
 
 Format is cli.Cli
 Close is cli.Cli { through as "--through DATE" }
+
+Journal is cli.Cli {
+  from as "--from DATE", through as "--through DATE", asset as "--asset ID"
+}
+
 Balances is cli.Cli { through as "--through DATE" }
 View is cli.Cli { asset as "--asset ID", grouping as "--by" }
 
@@ -93,14 +106,13 @@ fn run(command: Command) -> Text {
     }
     :schedule(folder, view) => {
       loaded = client.load(folder.path())
-      render(reports.schedules(loaded.books, view.chosen(loaded.register), view.grouping), view.csv)
+      assets = chosen(loaded.register, view.asset)
+      render(reports.schedules(loaded.books, assets, view.grouping), view.csv)
     }
     :compare(folder, view) => {
       loaded = client.load(folder.path())
-      render(
-        reports.comparison(loaded.books, view.chosen(loaded.register), view.grouping),
-        view.csv,
-      )
+      assets = chosen(loaded.register, view.asset)
+      render(reports.comparison(loaded.books, assets, view.grouping), view.csv)
     }
     :adjustments(folder, format) => {
       loaded = client.load(folder.path())
@@ -112,6 +124,12 @@ fn run(command: Command) -> Text {
         else return "{options.through} was already closed, so nothing changed.\n"
       booked = reports.adjustments(before.books, before.register)
       describe_adjustments(booked) + "Closed through {options.through}.\n"
+    }
+    :journal(folder, options) => {
+      loaded = client.load(folder.path())
+      (first, last) = loaded.journal_periods(options.from, options.through)
+      assets = chosen(loaded.register, options.asset)
+      render_with_total(reports.journals(loaded.books, assets, first, last), options.csv)
     }
     :balances(folder, options) => {
       loaded = client.load(folder.path())
@@ -138,8 +156,8 @@ fn Adopt.calendar(self) -> Calendar {
   }
 }
 
-fn View.chosen(self, register: Register) -> Register {
-  id = @asset else return register
+fn chosen(register: Register, only: Text?) -> Register {
+  id = only else return register
   asset = register.get(id) else fail Refusal { message: "{id} isn't in assets.csv" }
   Map.of_pairs([(id, asset)])
 }

@@ -503,6 +503,123 @@ test "an earlier version's books have balances from the end of their next close"
   })
 }
 
+test "an asset's journal has its sale, and the gain on it" with scenarios {
+  with_shop(() => {
+    expect output("journal c --from 2026-01-01 --through 2026-12-31 --asset van") == """
+      Period      Entry      Class     Account                       Debit     Credit
+      2026-03-31  disposals  Vehicles  Cost                           0.00  24,000.00
+      2026-03-31  disposals  Vehicles  Accumulated depreciation  12,000.00       0.00
+      2026-03-31  disposals  Vehicles  Proceeds                  13,000.00       0.00
+      2026-03-31  disposals  Vehicles  Gain or loss                   0.00   1,000.00
+      Total                                                      25,000.00  25,000.00
+
+      """
+    expect run_command("journal c --from 2026-01-01 --through 2026-12-31 --asset car")
+      == refused("car isn't in assets.csv")
+  })
+}
+
+test "a closed period's journal stands, and the next one has the corrections" with scenarios {
+  with_shop(() => {
+    first_quarter = "journal c --from 2026-03-31 --through 2026-03-31"
+    shown = output(first_quarter)
+    _ = output("close c --through 2026-03-31 --accept")
+    correct_shop()
+    expect output(first_quarter) == shown
+    expect output("journal c --from 2026-01-01 --through 2026-07-15") == """
+      Period      Entry         Class     Account                       Debit     Credit
+      2026-03-31  adjustment    Office    Cost                           0.00   1,666.67
+      2026-03-31  adjustment    Office    Accumulated depreciation     522.24       0.00
+      2026-03-31  adjustment    Office    Depreciation                   0.00     261.13
+      2026-03-31  adjustment    Office    Proceeds                     900.00       0.00
+      2026-03-31  adjustment    Office    Gain or loss                 505.56       0.00
+      2026-03-31  additions     Office    Cost                      12,000.00       0.00
+      2026-03-31  additions     Office    Purchases                      0.00  12,000.00
+      2026-03-31  disposals     General   Cost                           0.00     600.00
+      2026-03-31  disposals     General   Accumulated depreciation     600.00       0.00
+      2026-03-31  disposals     Vehicles  Cost                           0.00  24,000.00
+      2026-03-31  disposals     Vehicles  Accumulated depreciation  12,000.00       0.00
+      2026-03-31  disposals     Vehicles  Proceeds                  13,000.00       0.00
+      2026-03-31  disposals     Vehicles  Gain or loss                   0.00   1,000.00
+      2026-03-31  depreciation  Office    Accumulated depreciation       0.00     861.11
+      2026-03-31  depreciation  Office    Depreciation                 861.11       0.00
+      2026-06-30  transfer      Office    Cost                           0.00  12,000.00
+      2026-06-30  transfer      Office    Accumulated depreciation     600.00       0.00
+      2026-06-30  transfer      Plant     Cost                      12,000.00       0.00
+      2026-06-30  transfer      Plant     Accumulated depreciation       0.00     600.00
+      2026-06-30  adjustment    Vehicles  Proceeds                       0.00   1,500.00
+      2026-06-30  adjustment    Vehicles  Gain or loss               1,500.00       0.00
+      2026-06-30  additions     Plant     Cost                       1,900.00       0.00
+      2026-06-30  additions     Plant     Purchases                      0.00   1,900.00
+      2026-06-30  depreciation  Office    Accumulated depreciation       0.00     261.11
+      2026-06-30  depreciation  Office    Depreciation                 261.11       0.00
+      2026-06-30  depreciation  Plant     Accumulated depreciation       0.00     700.00
+      2026-06-30  depreciation  Plant     Depreciation                 700.00       0.00
+      Total                                                         57,350.02  57,350.02
+
+      """
+  })
+}
+
+fn already_posted(last_day: Str) -> CommandResult {
+  refused("the periods through {last_day} are already posted, so start after that")
+}
+
+test "a journal has the periods that end between its dates, unless they're posted" with scenarios {
+  with_shop(() => {
+    for dates in ["2025-12-31 --through 2026-03-31", "2001-01-01 --through 2001-03-31"] {
+      expect run_command("journal c --from {dates}") == already_posted("2025-12-31")
+    }
+
+    for dates in [
+      "2025-10-01 --through 2025-12-30",
+      "2026-01-01 --through 2026-03-30",
+      "2031-01-01 --through 9999-12-31",
+    ] {
+      expect output("journal c --from {dates} --csv") == "Period,Entry,Class,Account,Debit,Credit\n"
+      expect output("journal c --from {dates}") == """
+        Period  Entry  Class  Account  Debit  Credit
+        Total                           0.00    0.00
+
+        """
+    }
+
+    reversed = run_command("journal c --from 2026-03-31 --through 2026-03-30")
+    expect (reversed.exit_code, reversed.stdout) == (2, "")
+    expect reversed.stderr.contains("--from is after --through")
+  })
+}
+
+test "an earlier version's books have journals after their next close" with scenarios {
+  with_client(() => {
+    write_file("c/closed.json", books_with_checksum)
+    journal = "journal c --through 2021-12-31 --from"
+    expect run_command("{journal} 2021-01-01") == refused(close_first)
+
+    write_file("c/assets.csv", classed("Plant", "Vehicles"))
+    write_file("c/events.csv", "{sales}lathe,2018-06-01,disposal,50%,5\n")
+    _ = output("close c --through 2020-12-31 --accept")
+    expect run_command("{journal} 2020-12-31") == already_posted("2020-12-31")
+    expect report("{journal} 2021-01-01") == [
+      "2021-12-31 depreciation Vehicles Accumulated depreciation 0.00 1440.00",
+      "2021-12-31 depreciation Vehicles Depreciation 1440.00 0.00",
+    ]
+  })
+}
+
+test "a spreadsheet can't run a class as a formula, or change it as a number" with scenarios {
+  class = each("=1+1", "0100")
+  with_client(() => {
+    write_file("c/assets.csv", classed(class, ""))
+    _ = output(adopt)
+    write_file("c/assets.csv", assets)
+    expect report("balances c --through 2019-12-31")[0] == "'{class} 100.00 66.66 33.34"
+    expect report("adjustments c")[0].starts_with("lathe 2020-12-31 '{class} ")
+    expect report("journal c --from 2020-01-01 --through 2020-12-31")[0]
+      == "2020-12-31 transfer '{class} Cost 0.00 100.00"
+  })
+}
+
 // The simulated clock starts on 2027-03-01, just after 09:00 UTC.
 test "a period can be closed on its last day, and not the day before" with scenarios {
   with_client(() => {

@@ -1,6 +1,7 @@
 import ./books { Books }
 import ./depreciation { Asset }
 import ./history { Adjustment }
+import ./journal { Journal }
 import ./ledger
 import ./legacy { Calendar, Legacy, PeriodId }
 import ./old_schedule
@@ -119,6 +120,7 @@ pub fn adjustments(books: Books, register: Register) -> Sheet {
     amount_headings: [
       "Cost", "Rounding", "Catch-up", "Disposed", "Remaining", "Cost removed", "Proceeds",
     ],
+    name_columns: [0, 2],
   }
 
   for id, asset in register {
@@ -140,6 +142,34 @@ pub fn adjustments(books: Books, register: Register) -> Sheet {
         change.proceeds,
       ],
     })
+  }
+
+  sheet
+}
+
+// Lists the entries of the periods from `first` to `last`, including both.
+pub fn journals(books: Books, register: Register, first: PeriodId, last: PeriodId) -> Sheet {
+  var sheet = Sheet {
+    word_headings: ["Period", "Entry", "Class", "Account"],
+    amount_headings: ["Debit", "Credit"],
+    name_columns: [2],
+  }
+
+  var ledgers = books.ledgers(register)
+  for period in first..=last {
+    // The range may go on for centuries after most of the assets have stopped.
+    ledgers.retain(asset => asset.reaches(period))
+    if ledgers.is_empty() { break }
+
+    last_day = Legacy.period(books.calendar, period).last_day
+    for (name, entry) in Journal.of(ledgers, period).entries() {
+      for posting in entry.postings() {
+        sheet.lines.push(Line {
+          words: ["{last_day}", name, posting.to.class, posting.to.account.title],
+          amounts: [posting.debit, posting.credit],
+        })
+      }
+    }
   }
 
   sheet

@@ -3,8 +3,14 @@ import csv
 import unicode
 import ./money { Money }
 
-// Each line has some words, beginning with an asset's id, and then some amounts.
-pub data Sheet { word_headings: List<Text>, amount_headings: List<Text>, lines: List<Line> = [] }
+// Each line has some words, such as an asset's id, and then some amounts.
+pub data Sheet {
+  word_headings: List<Text>,
+  amount_headings: List<Text>,
+  name_columns: List<Int> = [0],  // Ids and classes, which a spreadsheet mustn't read as numbers.
+  lines: List<Line> = [],
+}
+
 pub data Line { words: List<Text>, amounts: List<Money> }
 
 pub fn Sheet.with_total(self) -> Sheet {
@@ -34,7 +40,13 @@ pub fn Sheet.text(self) -> Text {
 }
 
 pub fn Sheet.csv(self) -> Text {
-  var writer = csv.Writer.for_people(',', [:words], line_ending: :lf)
+  formats = List.filled_by(@word_headings.size, column => if @name_columns.has(column) {
+    csv.ColumnFormat.words
+  } else {
+    :general
+  })
+
+  var writer = csv.Writer.for_people(',', formats, line_ending: :lf)
   writer.write_row(@word_headings + @amount_headings)
   for line in @lines {
     writer.write_row(line.words + line.amounts.map(amount => amount.text()))
