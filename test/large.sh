@@ -5,15 +5,15 @@ set -eu
 
 mkdir client
 awk 'BEGIN {
-  print "asset,in_service,cost,final_value,life_months,method,rate" > "client/assets.csv"
-  print "asset,date,event,amount,life_months,share" > "client/events.csv"
+  print "asset,in_service,cost,final_value,life_months,method,rate,class" > "client/assets.csv"
+  print "asset,date,event,amount,life_months,share,proceeds" > "client/events.csv"
   for (n = 1; n <= 5000; n++) {
     year = 2000 + n % 20
-    printf "A%d,%d-%02d-15,%d.%02d,%d,%d,%s\n", n, year, n % 12 + 1, 500 + n * 37, n % 100, n % 400,
-      12 + n % 229, (n % 2 ? "equal," : "declining,27.5%") > "client/assets.csv"
-    printf "A%d,%d-03-01,improvement,%d.07,,\n", n, year + 1, n > "client/events.csv"
-    printf "A%d,%d-06-01,revised_life,,%d,\n", n, year + 2, 30 + n % 211 > "client/events.csv"
-    printf "A%d,%d-09-01,disposal,,,1 of %d\n", n, year + 3, 1 + n % 7 > "client/events.csv"
+    printf "A%d,%d-%02d-15,%d.%02d,%d,%d,%s,C%d\n", n, year, n % 12 + 1, 500 + n * 37, n % 100, n % 400,
+      12 + n % 229, (n % 2 ? "equal," : "declining,27.5%"), n % 50 > "client/assets.csv"
+    printf "A%d,%d-03-01,improvement,%d.07,,,\n", n, year + 1, n > "client/events.csv"
+    printf "A%d,%d-06-01,revised_life,,%d,,\n", n, year + 2, 30 + n % 211 > "client/events.csv"
+    printf "A%d,%d-09-01,disposal,,,1 of %d,%d\n", n, year + 3, 1 + n % 7, n > "client/events.csv"
   }
 }'
 
@@ -37,3 +37,27 @@ closed_lines 2015-12-31 | cmp - adopted
 tr -d . < client/assets.csv | awk -F, 'NR > 1 { cost += $3 } END { printf "%.0f\n", cost }' > bought
 tr -d . < client/events.csv | awk -F, 'NR > 1 { cost += $4 } END { printf "%.0f\n", cost }' > improved
 test "$(cat printed_cost)" = "$(($(cat bought) + $(cat improved)))"
+
+# Moving classes and correcting proceeds leaves the closed journals and balances alone.
+journal() { "$PROGRAM" journal client --from 2016-01-01 --through "$1" --csv | tr -d '".'; }
+balances() { "$PROGRAM" balances client --through "$1" --csv | tr -d '".'; }
+{ journal 2020-12-31; balances 2020-12-31; } > posted
+sed 's/,C1/,C2/' client/assets.csv > edited && mv edited client/assets.csv
+sed 's/ of 3,/ of 3,1/' client/events.csv > edited && mv edited client/events.csv
+{ journal 2020-12-31; balances 2020-12-31; } | cmp - posted
+
+# Each entry balances, and the whole journal takes each class from its first balances to its last.
+balances 2015-12-31 > first
+journal 9999-12-31 > entries
+balances 9999-12-31 > last
+grep -q '^2021-01-31,transfer,' entries
+awk -F, 'FNR == 1 { next }
+  FILENAME != "entries" {
+    sign = FILENAME == "first" ? 1 : -1
+    gap[$1, "Cost"] += sign * $2
+    gap[$1, "Accumulated depreciation"] -= sign * $3
+    next
+  }
+  { gap[$1, $2] += $5 - $6 }
+  $4 == "Cost" || $4 == "Accumulated depreciation" { gap[$3, $4] += $5 - $6 }
+  END { for (key in gap) if (gap[key] != 0) { print key; exit 1 } }' first entries last
