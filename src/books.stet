@@ -65,8 +65,10 @@ pub fn Books.adopt(register: Register, calendar: Calendar, through: PeriodId) ->
   Books { calendar, closed_through: through, ledger_start, histories }
 }
 
+const no_history = History {}
+
 // An asset that's new since the last close has an empty history.
-pub fn Books.history(self, id: Str) -> History { @histories.get(id) else History {} }
+pub fn Books.history(self, id: Str) -> read History { @histories.get(id) else no_history }
 
 // The reports go through the register, so an asset that it left out would lose its closed figures.
 pub spec fn Books.is_covered_by(self, register: Register) -> Bool {
