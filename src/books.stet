@@ -2,7 +2,8 @@
 // again, so nothing that's entered later can reach them.
 import json { Json }
 import ./depreciation { Asset, final_value, has_no_disposal }
-import ./history { Adjustment, History, as_known, holding_due, open_periods_agree, tracks }
+import ./history { Adjustment, History, as_known, holding_due, open_periods_agree, shows, tracks }
+import ./holdings { dropped_marks_are_ignored, marked, totals }
 import ./ledger { Ledger }
 import ./legacy { Calendar, PeriodId }
 import ./register { Register }
@@ -24,6 +25,12 @@ pub type Books {
   // Only closed periods are on record.
   claim every _, history in @histories {
     every row in history.closed { row.period <= @closed_through }
+  }
+  claim every _, history in @histories {
+    every mark in history.marks { mark.period <= @closed_through }
+  }
+  claim every _, history in @histories {
+    every period, _ in history.adjustments { period <= @closed_through }
   }
   claim every method { @keeps(old self) }
 
@@ -125,15 +132,7 @@ pub fn Books.schedule(self, id: Str, asset: Asset) -> List<Row> {
   }
 
   // The first open period shows the adjustment that's proposed, and no later one shows any.
-  spec proposed = @adjustment(id, asset)
-  claim not proposed.changes_schedule() or any row in result { row.period == @closed_through + 1 }
-  claim every row in result {
-    if row.period == @closed_through + 1 {
-      row.rounding == proposed.rounding and row.catch_up == proposed.catch_up
-    } else if row.period > @closed_through {
-      row.rounding == 0 and row.catch_up == 0
-    }
-  }
+  claim if @adjustment(id, asset) returns proposed { shows(result, proposed, @closed_through) }
 
   // An asset that's been bought and kept whole is never written below the final value that's stated
   // for it, even by an adjustment.
@@ -162,6 +161,8 @@ pub fn Books.schedule(self, id: Str, asset: Asset) -> List<Row> {
   open = history.open_rows(@recalculate(asset), @closed_through)
   spec rows = history.closed + open
   proof later_rows_are_ignored(history.closed, open, @closed_through)
+  prove history.booked() == standing(rows_on_record(@histories, id), @closed_through)
+  prove shows(rows, history.adjustment(standing(recalculated, @closed_through)), @closed_through)
   prove ascends(rows) and tracks(rows, recalculated, @closed_through)
   prove every period: Int {
     if period > @closed_through {
@@ -190,6 +191,20 @@ pub fn Books.adjustment(self, id: Str, asset: Asset) -> Adjustment {
   )
   claim result.rounding == (@histories.get(id)?.unbooked_rounding else 0)
 
+  // So it is for cost removed and proceeds, and a change of class is listed if it moves any cost.
+  // An earlier version's books have nothing to compare those with.
+  spec closed = marked(@history(id).marks, @closed_through)
+  spec recalculated = totals(asset.cost.units, asset.events, @closed_through)
+  spec moves_cost = closed.class != asset.class
+    and standing(rows_on_record(@histories, id), @closed_through).cost != closed.cost_removed
+  claim if @ledger_start is none {
+    result.cost_removed == 0 and result.proceeds == 0 and result.old_class is none
+  } else {
+    closed.cost_removed.units + result.cost_removed.units == recalculated.removed
+      and closed.proceeds.units + result.proceeds.units == recalculated.proceeds
+      and if moves_cost { result.old_class == closed.class } else { result.old_class is none }
+  }
+
   history = @history(id)
   in_schedule = history.adjustment(balance_at(@recalculate(asset), @closed_through))
   if @ledger_start is none { return in_schedule }
@@ -206,10 +221,9 @@ pub fn Books.adjustment(self, id: Str, asset: Asset) -> Adjustment {
 
 // An asset's closed figures, and then the ones that closing would fix.
 pub fn Books.ledger(self, id: Str, asset: Asset) -> Ledger {
-  history = @history(id)
   Ledger {
     rows: @schedule(id, asset),
-    marks: history.marks + history.open_marks(asset, @closed_through),
+    marks: @history(id).all_marks(asset, @closed_through),
     adjustments: @adjustments(id, asset),
   }
 }
@@ -238,7 +252,9 @@ pub fn Books.close(edit self, register: Register, through: PeriodId) {
   }
 
   // An adjustment is booked once: on the same facts, no other is proposed.
-  claim every id, asset in register { @adjustment(id, asset).is_zero() }
+  claim every id, asset in register {
+    if @adjustment(id, asset) returns proposed { proposed.is_zero() }
+  }
 
   // No other asset is touched, and `compare` keeps the same old schedules.
   claim every id: Text {
@@ -261,6 +277,13 @@ pub fn Books.close(edit self, register: Register, through: PeriodId) {
     histories[id] = @history_through(id, asset, through)
   }
 
+  prove every id, asset in register {
+    histories.get(id) is some(history)
+      and marked(history.marks, through).is_due(asset, through)
+      and history.unbooked_rounding == 0
+      and standing(history.closed, through).shows_as(standing(@recalculate(asset), through))
+  }
+
   @histories = histories
   @closed_through = through
   if @ledger_start is none {
@@ -275,6 +298,9 @@ fn Books.history_through(self, id: Str, asset: Asset, through: PeriodId) -> Hist
   claim continues(result.closed, rows_on_record(@histories, id), @closed_through)
   claim standing(result.closed, through).shows_as(standing(@recalculate(asset), through))
   claim result.unbooked_rounding == 0 and result.old_asset == @history(id).old_asset
+  claim every mark in result.marks { mark.period <= through }
+  claim every period, _ in result.adjustments { period <= through }
+  claim marked(result.marks, through).is_due(asset, through)
 
   history = @history(id)
   rows = @schedule(id, asset)
@@ -283,12 +309,13 @@ fn Books.history_through(self, id: Str, asset: Asset, through: PeriodId) -> Hist
   proof filter_join(history.closed, open, row => row.period <= through)
   proof filter_all(history.closed, row => row.period <= through)
   proof dropped_rows_are_ignored(rows, through)
+  marks = history.all_marks(asset, @closed_through)
+  proof dropped_marks_are_ignored(marks, through)
   History {
     ..history,
     closed: rows.filter(row => row.period <= through),
     unbooked_rounding: 0,
-    marks: history.marks
-      + history.open_marks(asset, @closed_through).filter(mark => mark.period <= through),
+    marks: marks.filter(mark => mark.period <= through),
     adjustments: @adjustments(id, asset),
   }
 }

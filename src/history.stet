@@ -2,10 +2,9 @@
 //
 // The closed rows are kept as they are, and the open rows have the recalculated balances. So any
 // difference between the two lands in the first open period, and nowhere else.
-import json { Json }
 import ./balance { Balance }
 import ./depreciation { Asset, Event }
-import ./holdings { Holding, Mark, are_in_order, holding_at }
+import ./holdings { Holding, Mark, are_in_order, holding_at, marked }
 import ./legacy { Legacy, OldAsset, OldEntry, Pattern, PeriodId }
 import ./money { CatchUp, Difference, Money }
 import ./old_schedule
@@ -21,27 +20,6 @@ pub data History {
   marks: List<Mark> = [],  // The class, cost removed and proceeds in the closed periods.
   adjustments: Map<PeriodId, Adjustment> = Map(),  // By the period that booked each one.
 } where is_in_order(closed) and are_in_order(marks)
-
-// The version stops an earlier build, whose close would drop the fields that it doesn't know.
-pub History is Json {
-  version = 2
-
-  fn upgrade(take old: HistoryV1) -> History {
-    History {
-      closed: old.closed,
-      unbooked_rounding: old.unbooked_rounding,
-      old_asset: old.old_asset,
-    }
-  }
-}
-
-data HistoryV1 {
-  closed: List<Row> = [],
-  unbooked_rounding: Difference = 0,
-  old_asset: OldAsset? = none,
-} where is_in_order(closed)
-
-pub HistoryV1 is Json
 
 // What has to be added to the closed figures to reach the recalculated ones. `rounding` and
 // `catch_up` are both depreciation.
@@ -106,6 +84,10 @@ pub fn History.adopt(asset: Asset, pattern: Pattern, closed_through: PeriodId) -
   claim if succeeds { result.is_adopted(asset, pattern, closed_through) }
   claim if succeeds {
     every row in result.closed { row.period <= closed_through }
+  }
+
+  claim if succeeds {
+    result.adjustments.size == 0 and every mark in result.marks { mark.period <= closed_through }
   }
 
   // On the facts that the old module knew, all of the difference is rounding. So none of it is
@@ -188,9 +170,22 @@ pub spec fn tracks(rows: [Row], recalculated: [Row], closed_through: Int) -> Boo
     }
 }
 
+// The first open period shows this adjustment, and no later one shows any.
+pub spec fn shows(rows: [Row], proposed: Adjustment, closed_through: Int) -> Bool {
+  (not proposed.changes_schedule() or any row in rows { row.period == closed_through + 1 })
+    and every row in rows {
+      if row.period == closed_through + 1 {
+        row.rounding == proposed.rounding and row.catch_up == proposed.catch_up
+      } else if row.period > closed_through {
+        row.rounding == 0 and row.catch_up == 0
+      }
+    }
+}
+
 // The rows that follow the closed ones.
 pub fn History.open_rows(self, recalculated: [Row], closed_through: PeriodId) -> List<Row> {
   proved require ascends(recalculated)
+  proved require every row in recalculated { row.rounding == 0 and row.catch_up == 0 }
   claim ascends(result)
   claim every row in result { row.period > closed_through }
 
@@ -198,6 +193,7 @@ pub fn History.open_rows(self, recalculated: [Row], closed_through: PeriodId) ->
   claim every row in result { row.period == closed_through + 1 or recalculated.has(row) }
 
   claim tracks(result, recalculated, closed_through)
+  claim shows(result, @adjustment(standing(recalculated, closed_through)), closed_through)
 
   adjustment = @adjustment(balance_at(recalculated, closed_through))
   if not adjustment.changes_schedule() {
@@ -220,18 +216,44 @@ pub fn History.open_rows(self, recalculated: [Row], closed_through: PeriodId) ->
 // The holding that the first open period starts from. It has the asset's present class, even if the
 // asset isn't in service yet.
 pub fn holding_due(asset: Asset, closed_through: PeriodId) -> Holding {
+  claim result.is_due(asset, closed_through)
+
   Holding { ..holding_at(holdings.calculate(asset), closed_through), class: asset.class }
 }
 
-// The marks that follow the closed ones.
-pub fn History.open_marks(self, asset: Asset, closed_through: PeriodId) -> List<Mark> {
+// The closed marks, and then the recalculated ones.
+pub fn History.all_marks(self, asset: Asset, closed_through: PeriodId) -> List<Mark> {
+  proved require every mark in @marks { mark.period <= closed_through }
+  claim every period: Int {
+    if period <= closed_through {
+      marked(result, period) == marked(@marks, period)
+    } else {
+      marked(result, period).is_due(asset, period)
+    }
+  }
+
   due = holding_due(asset, closed_through)
-  var marks = List<Mark>()
+  var marks = copy @marks
   if due != @booked_holding() {
     marks.push(Mark { period: closed_through + 1, holding: due })
   }
 
-  marks + holdings.calculate(asset).filter(mark => mark.period > closed_through)
+  recalculated = holdings.calculate(asset)
+  open = recalculated.filter(mark => mark.period > closed_through)
+  prove every period: Int {
+    if period <= closed_through { marked(marks + open, period) == marked(@marks, period) }
+  } by {
+    holdings.later_marks_take_over(marks, open, period)
+  }
+
+  prove every period: Int {
+    if period > closed_through { marked(marks + open, period).is_due(asset, period) }
+  } by {
+    holdings.later_marks_take_over(marks, open, period)
+    holdings.earlier_marks_are_summed_up(recalculated, closed_through, period)
+  }
+
+  marks + open
 }
 
 // Once the first open period has taken up any difference, the periods that have no row agree too.

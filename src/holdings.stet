@@ -1,6 +1,6 @@
 // What the journal has to know about an asset besides its schedule. It's kept apart from the
 // schedule's rows, since it can change when no value moves, as when a worn-out asset is sold.
-import ./depreciation { Asset, default_class }
+import ./depreciation { Asset, Event, default_class }
 import ./legacy { PeriodId }
 import ./money { Amount }
 
@@ -22,17 +22,98 @@ pub fn are_in_order(marks: [Mark]) -> Bool {
   every at in 1..marks.size { marks[at - 1].period <= marks[at].period }
 }
 
-// The holding at the end of a period.
+// The holding at the end of a period is that of the last mark up to it.
+pub spec fn marked(marks: [Mark], period: Int) -> Holding {
+  last = marks.last() else return Holding {}
+  if last.period <= period { last.holding } else { marked(marks[..marks.size - 1], period) }
+}
+
 pub fn holding_at(marks: [Mark], period: Int) -> Holding {
-  count = marks.partition_point(mark => mark.period <= period)
+  proved require never_descend(marks)
+  claim result == marked(marks, period)
+
+  count = count_through(marks, period)
+  proof later_marks_take_over(marks[..count], marks[count..], period)
+  prove marks[..count] + marks[count..] == marks
   if count == 0 { Holding {} } else { marks[count - 1].holding }
+}
+
+fn count_through(marks: [Mark], period: Int) -> Int {
+  proved require never_descend(marks)
+  claim 0 <= result <= marks.size
+  claim every at, mark in marks { (at < result) == (mark.period <= period) }
+
+  marks.partition_point(mark => mark.period <= period)
+}
+
+// The cost held, the cost removed and the proceeds, in cents.
+pub spec data Totals { held: Int, removed: Int, proceeds: Int }
+
+// Takes the stated cost through the events up to a period. A disposal removes its share of the cost
+// that's held just then.
+pub spec fn totals(stated: Int, events: [Event], period: Int) -> Totals {
+  last = events.last() else return Totals { held: stated, removed: 0, proceeds: 0 }
+  before = totals(stated, events[..events.size - 1], period)
+  if last.period > period { return before }
+
+  match last.change {
+    :improvement(amount) => Totals { ..before, held: before.held + amount.units }
+    :revised_life(_) => before
+    :disposal(share, proceeds) => {
+      held = share.exactly_leaves(before.held)
+      Totals {
+        held,
+        removed: before.removed + before.held - held,
+        proceeds: before.proceeds + proceeds.units,
+      }
+    }
+  }
+}
+
+pub spec fn Holding.has(self, due: Totals) -> Bool {
+  @cost_removed.units == due.removed and @proceeds.units == due.proceeds
+}
+
+// This is the holding that the asset's present facts give it at the end of the period.
+pub spec fn Holding.is_due(self, asset: Asset, period: Int) -> Bool {
+  @class == asset.class and @has(totals(asset.cost.units, asset.events, period))
 }
 
 // Works out an asset's marks from its facts alone, as if no period were closed.
 pub fn calculate(asset: Asset) -> List<Mark> {
+  claim never_descend(result)
+  claim every mark in result { mark.holding.class == asset.class }
+  claim every period: Int {
+    period < asset.first_period or marked(result, period).class == asset.class
+  }
+
+  claim every period: Int {
+    marked(result, period).has(totals(asset.cost.units, asset.events, period))
+  }
+
   var held = asset.cost, holding = Holding { class: asset.class }
   var marks: List<Mark> = [Mark { period: asset.first_period, holding }]
-  for event in asset.events {
+  for at, event in asset.events {
+    invariant never_descend(marks) and holding.class == asset.class
+    invariant every mark in marks {
+      mark.period <= reached(asset, at) and mark.holding.class == asset.class
+    }
+
+    invariant every period: Int {
+      period < asset.first_period or marked(marks, period).class == asset.class
+    }
+
+    invariant every period: Int {
+      marked(marks, period).has(totals(asset.cost.units, asset.events[..at], period))
+    }
+
+    invariant every period: Int {
+      if period >= reached(asset, at) {
+        marked(marks, period) == holding
+          and held.units == totals(asset.cost.units, asset.events[..at], period).held
+      }
+    }
+
     match event.change {
       :improvement(amount) => held += amount
       :revised_life(_) => {}
@@ -47,4 +128,37 @@ pub fn calculate(asset: Asset) -> List<Mark> {
   }
 
   marks
+}
+
+// The period that an asset has reached after this many of its events.
+spec fn reached(asset: Asset, count: Int) -> Int {
+  asset.events.get(count - 1)?.period else asset.first_period
+}
+
+pub proof fn later_marks_take_over(marks: [Mark], later: [Mark], period: Int) {
+  claim marked(marks + later, period)
+    == if any mark in later { mark.period <= period } {
+      marked(later, period)
+    } else {
+      marked(marks, period)
+    }
+}
+
+pub proof fn dropped_marks_are_ignored(marks: [Mark], through: Int) {
+  claim every period: Int {
+    period > through
+      or marked(marks.filter(mark => mark.period <= through), period) == marked(marks, period)
+  }
+}
+
+pub proof fn earlier_marks_are_summed_up(marks: [Mark], through: Int, period: Int) {
+  require never_descend(marks), period >= through
+
+  spec later = marks.filter(mark => mark.period > through)
+  claim if any mark in later { mark.period <= period } {
+    marked(later, period) == marked(marks, period)
+      and any mark in marks { mark.holding == marked(marks, period) }
+  } else {
+    marked(marks, through) == marked(marks, period)
+  }
 }

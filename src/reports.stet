@@ -81,19 +81,23 @@ pub fn comparison(books: Books, register: Register, grouping: Grouping) -> Sheet
 }
 
 spec fn lists(lines: [Line], id: Str, change: Adjustment) -> Bool {
-  any line in lines {
-    line.words is [asset, _, old_class]
-      and asset == id
-      and old_class == (change.old_class else "")
-      and line.amounts is [cost, rounding, catch_up, disposed, remaining, cost_removed, proceeds]
-      and cost == change.cost
-      and rounding == change.rounding
-      and catch_up == change.catch_up
-      and disposed == change.disposed
-      and cost == rounding + catch_up + disposed + remaining
-      and cost_removed == change.cost_removed
-      and proceeds == change.proceeds
-  }
+  any line in lines { is_line_for(line, id, change) }
+}
+
+spec fn is_line_for(line: Line, id: Str, change: Adjustment) -> Bool {
+  opaque
+
+  line.words is [asset, _, old_class]
+    and asset == id
+    and old_class == (change.old_class else "")
+    and line.amounts is [cost, rounding, catch_up, disposed, remaining, cost_removed, proceeds]
+    and cost == change.cost
+    and rounding == change.rounding
+    and catch_up == change.catch_up
+    and disposed == change.disposed
+    and cost == rounding + catch_up + disposed + remaining
+    and cost_removed == change.cost_removed
+    and proceeds == change.proceeds
 }
 
 spec fn count_adjusted(books: Books, assets: [MapEntry<Text, Asset>]) -> Int {
@@ -126,25 +130,37 @@ pub fn adjustments(books: Books, register: Register) -> Sheet {
   for id, asset in register {
     invariant sheet.lines.size + count_adjusted(books, _rest.entry_list())
       == count_adjusted(books, register.entry_list())
+    invariant every key, listed in register {
+      _rest.has(key)
+        or (books.adjustment(key, listed) returns _
+          and (books.adjustment(key, listed).is_zero()
+            or lists(sheet.lines, key, books.adjustment(key, listed))))
+    }
 
     change = books.adjustment(id, asset)
     if change.is_zero() { continue }
 
-    sheet.lines.push(Line {
-      words: [id, "{first_open.last_day}", change.old_class else ""],
-      amounts: [
-        change.cost,
-        change.rounding,
-        change.catch_up,
-        change.disposed,
-        change.remaining(),
-        change.cost_removed,
-        change.proceeds,
-      ],
-    })
+    sheet.lines.push(adjustment_line(id, "{first_open.last_day}", change))
   }
 
   sheet
+}
+
+fn adjustment_line(id: Str, period: Str, change: Adjustment) -> Line {
+  claim is_line_for(result, id, change)
+
+  Line {
+    words: [id, period, change.old_class else ""],
+    amounts: [
+      change.cost,
+      change.rounding,
+      change.catch_up,
+      change.disposed,
+      change.remaining(),
+      change.cost_removed,
+      change.proceeds,
+    ],
+  }
 }
 
 // Lists the entries of the periods from `first` to `last`, including both.
