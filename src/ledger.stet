@@ -1,10 +1,10 @@
 // One asset's figures for the journal and the balances, in closed and open periods alike.
 import ./balance { Balance }
 import ./history { Adjustment }
-import ./holdings { Holding, Mark, are_in_order, holding_at }
+import ./holdings { Holding, Mark, are_in_order, holding_at, marked }
 import ./legacy { PeriodId }
 import ./money { Money }
-import ./schedule { Row, balance_at, is_in_order }
+import ./schedule { Row, balance_at, is_in_order, standing }
 
 pub data Ledger { rows: List<Row>, marks: List<Mark>, adjustments: Map<PeriodId, Adjustment> }
   where is_in_order(rows) and are_in_order(marks)
@@ -12,7 +12,13 @@ pub data Ledger { rows: List<Row>, marks: List<Mark>, adjustments: Map<PeriodId,
 // Where an asset stands at the end of a period.
 pub data Position { balance: Balance, holding: Holding }
 
+pub spec fn Ledger.at(self, period: Int) -> Position {
+  Position { balance: standing(@rows, period), holding: marked(@marks, period) }
+}
+
 pub fn Ledger.position(self, period: Int) -> Position {
+  claim result == @at(period)
+
   Position { balance: balance_at(@rows, period), holding: holding_at(@marks, period) }
 }
 
@@ -34,10 +40,38 @@ pub fn Position.accumulated(self) -> Money { @cost_held() - @balance.remaining }
 
 pub data ClassBalance { cost_held: Money = 0, accumulated: Money = 0 }
 
+// The cost that an asset holds in a class, in cents.
+pub spec fn Position.held_in(self, class: Str) -> Int {
+  if @holding.class == class { @balance.cost.units - @holding.cost_removed.units } else { 0 }
+}
+
+pub spec fn Position.accumulated_in(self, class: Str) -> Int {
+  if @holding.class == class { @held_in(class) - @balance.remaining.units } else { 0 }
+}
+
+pub spec fn total_held(ledgers: [Ledger], class: Str, period: Int) -> Int {
+  ledgers.sum(ledger => ledger.at(period).held_in(class))
+}
+
+pub spec fn total_accumulated(ledgers: [Ledger], class: Str, period: Int) -> Int {
+  ledgers.sum(ledger => ledger.at(period).accumulated_in(class))
+}
+
+spec fn adds_up(totals: Map<Text, ClassBalance>, ledgers: [Ledger], period: Int) -> Bool {
+  every class: Text {
+    (totals.get(class)?.cost_held.units else 0) == total_held(ledgers, class, period)
+      and (totals.get(class)?.accumulated.units else 0) == total_accumulated(ledgers, class, period)
+  }
+}
+
 // Adds up each class's assets, at the end of a period.
 pub fn balances(ledgers: [Ledger], period: Int) -> Map<Text, ClassBalance> {
+  claim adds_up(result, ledgers, period)
+
   var totals = Map<Text, ClassBalance>()
-  for ledger in ledgers {
+  for at, ledger in ledgers {
+    invariant adds_up(totals, ledgers[..at], period)
+
     position = ledger.position(period)
     edit total = totals.get_or_insert(position.holding.class, ClassBalance {})
     total.cost_held += position.cost_held()

@@ -1,7 +1,7 @@
 import ./books { Books }
 import ./depreciation { Asset }
 import ./history { Adjustment }
-import ./journal { Journal }
+import ./journal { Journal, Kind }
 import ./ledger
 import ./legacy { Calendar, Legacy, PeriodId }
 import ./old_schedule
@@ -178,10 +178,11 @@ pub fn journals(books: Books, register: Register, first: PeriodId, last: PeriodI
     if ledgers.is_empty() { break }
 
     last_day = Legacy.period(books.calendar, period).last_day
-    for (name, entry) in Journal.of(ledgers, period).entries() {
-      for posting in entry.postings() {
+    entries = Journal.of(ledgers, period)
+    for kind in Kind.all {
+      for posting in entries.entry(kind).postings() {
         sheet.lines.push(Line {
-          words: ["{last_day}", name, posting.to.class, posting.to.account.title],
+          words: ["{last_day}", kind.name, posting.to.class, posting.to.account.title],
           amounts: [posting.debit, posting.credit],
         })
       }
