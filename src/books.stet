@@ -42,6 +42,10 @@ pub fn Books.adopt(register: Register, calendar: Calendar, through: PeriodId) ->
     result.calendar == calendar and result.closed_through == through
   }
 
+  claim if succeeds {
+    result.ledger_start is some(start) and start.balances == 0 and start.journal == through + 1
+  }
+
   // Every asset's old figures go on record, and no others do.
   claim if succeeds {
     every id, asset in register {
@@ -106,15 +110,28 @@ spec fn continues(rows: [Row], closed: [Row], closed_through: Int) -> Bool {
     and every row in rows[closed.size..] { row.period > closed_through }
 }
 
+proof fn closed_rows_stand(rows: [Row], closed: [Row], closed_through: Int) {
+  require continues(rows, closed, closed_through)
+  claim every period: Int {
+    if period <= closed_through { standing(rows, period) == standing(closed, period) }
+  } by {
+    prove rows == closed + rows[closed.size..]
+    later_rows_are_ignored(closed, rows[closed.size..], period)
+  }
+}
+
 // No period is reopened or moved, and no closed figure is changed, dropped or added to.
 pub spec fn Books.keeps(self, earlier: Books) -> Bool {
-  @calendar == earlier.calendar and @closed_through >= earlier.closed_through and every id: Text {
-    continues(
-      rows_on_record(@histories, id),
-      rows_on_record(earlier.histories, id),
-      earlier.closed_through,
-    )
-  }
+  @calendar == earlier.calendar
+    and @closed_through >= earlier.closed_through
+    and every id: Text {
+      continues(
+        rows_on_record(@histories, id),
+        rows_on_record(earlier.histories, id),
+        earlier.closed_through,
+      ) and @history(id).posts_as(earlier.history(id), earlier.closed_through)
+    }
+    and (earlier.ledger_start is none or @ledger_start == earlier.ledger_start)
 }
 
 pub fn Books.schedule(self, id: Str, asset: Asset) -> List<Row> {
@@ -221,11 +238,49 @@ pub fn Books.adjustment(self, id: Str, asset: Asset) -> Adjustment {
 
 // An asset's closed figures, and then the ones that closing would fix.
 pub fn Books.ledger(self, id: Str, asset: Asset) -> Ledger {
+  // The closed periods are as they're on record, whatever the asset's facts are now.
+  claim result.is_on_record(@history(id), @closed_through)
+
+  // The open ones follow those facts, and only the first has an adjustment.
+  claim result.rows == @schedule(id, asset)
+  claim every period: Int {
+    period <= @closed_through or result.at(period).holding.is_due(asset, period)
+  }
+
+  claim every period: PeriodId {
+    if period == @closed_through + 1 {
+      result.adjustment(period) == @adjustment(id, asset)
+    } else if period > @closed_through {
+      result.adjustment(period).is_zero()
+    }
+  }
+
+  rows = @schedule(id, asset)
+  proof closed_rows_stand(rows, @history(id).closed, @closed_through)
   Ledger {
-    rows: @schedule(id, asset),
+    rows,
     marks: @history(id).all_marks(asset, @closed_through),
     adjustments: @adjustments(id, asset),
   }
+}
+
+// A closed period's journal and balances are worked out from just these. They're the same after any
+// later closes, and on any facts.
+pub proof fn closed_periods_stand(
+  earlier: Books,
+  later: Books,
+  id: Text,
+  was: Ledger,
+  now: Ledger,
+  period: PeriodId,
+) {
+  require later.keeps(earlier), period <= earlier.closed_through
+  require was.is_on_record(earlier.history(id), earlier.closed_through)
+  require now.is_on_record(later.history(id), later.closed_through)
+  claim now.at(period - 1) == was.at(period - 1) and now.at(period) == was.at(period)
+  claim now.adjustment(period) == was.adjustment(period)
+
+  closed_rows_stand(later.on_record(id), earlier.on_record(id), earlier.closed_through)
 }
 
 // The adjustments that have been booked, and any that's proposed.
@@ -249,6 +304,15 @@ pub fn Books.close(edit self, register: Register, through: PeriodId) {
   claim every id, asset in register {
     rows_on_record(@histories, id)
       == (old self).schedule(id, asset).filter(row => row.period <= through)
+  }
+
+  // So it is for the journal and the balances.
+  claim every id, asset in register {
+    if (old self).ledger(id, asset) returns shown { shown.is_on_record(@history(id), through) }
+  }
+
+  claim if old @ledger_start is none {
+    @ledger_start is some(start) and start.balances == through and start.journal == through + 1
   }
 
   // An adjustment is booked once: on the same facts, no other is proposed.
@@ -301,22 +365,23 @@ fn Books.history_through(self, id: Str, asset: Asset, through: PeriodId) -> Hist
   claim every mark in result.marks { mark.period <= through }
   claim every period, _ in result.adjustments { period <= through }
   claim marked(result.marks, through).is_due(asset, through)
+  claim result.posts_as(@history(id), @closed_through)
+  claim if @ledger(id, asset) returns shown { shown.is_on_record(result, through) }
 
   history = @history(id)
-  rows = @schedule(id, asset)
+  Ledger { rows, marks, adjustments } = @ledger(id, asset)
   spec open = rows[history.closed.size..]
   prove rows == history.closed + open
   proof filter_join(history.closed, open, row => row.period <= through)
   proof filter_all(history.closed, row => row.period <= through)
   proof dropped_rows_are_ignored(rows, through)
-  marks = history.all_marks(asset, @closed_through)
   proof dropped_marks_are_ignored(marks, through)
   History {
     ..history,
     closed: rows.filter(row => row.period <= through),
     unbooked_rounding: 0,
     marks: marks.filter(mark => mark.period <= through),
-    adjustments: @adjustments(id, asset),
+    adjustments,
   }
 }
 

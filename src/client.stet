@@ -108,6 +108,17 @@ fn plan_close(
     }
   }
 
+  // They also have what the journal and the balances showed for those periods.
+  claim if succeeds and result.before is some(client) {
+    any now: Books {
+      holds(result.contents, now) and every id, asset in client.register {
+        if client.books.ledger(id, asset) returns shown {
+          shown.is_on_record(now.history(id), now.closed_through)
+        }
+      }
+    }
+  }
+
   // No adjustment is booked unless it's accepted.
   claim if succeeds and result.before is some(client) and not accepts_adjustments {
     every id, asset in client.register { client.books.adjustment(id, asset).is_zero() }

@@ -90,6 +90,13 @@ pub fn History.adopt(asset: Asset, pattern: Pattern, closed_through: PeriodId) -
     result.adjustments.size == 0 and every mark in result.marks { mark.period <= closed_through }
   }
 
+  // Its class is fixed as it stands, and of its disposals only a whole one, at the stated cost.
+  claim if succeeds {
+    every period in asset.first_period..=closed_through {
+      marked(result.marks, period).is_due(as_known(asset), period)
+    }
+  }
+
   // On the facts that the old module knew, all of the difference is rounding. So none of it is
   // called catch-up, and nothing that it didn't know is called rounding.
   claim if succeeds {
@@ -110,12 +117,14 @@ pub fn History.adopt(asset: Asset, pattern: Pattern, closed_through: PeriodId) -
   old_rows = old_schedule.calculate(pattern, old_asset)
   new_rows = depreciation.calculate(as_known(asset), pattern.months)
   proof dropped_rows_are_ignored(old_rows, closed_through)
+  marks = holdings.calculate(as_known(asset))
+  proof holdings.dropped_marks_are_ignored(marks, closed_through)
   History {
     closed: old_rows.filter(row => row.period <= closed_through),
     unbooked_rounding: balance_at(new_rows, closed_through).charged
       - balance_at(old_rows, closed_through).charged,
     old_asset,
-    marks: holdings.calculate(as_known(asset)).filter(mark => mark.period <= closed_through),
+    marks: marks.filter(mark => mark.period <= closed_through),
   }
 }
 
@@ -137,6 +146,16 @@ pub fn as_known(asset: Asset) -> Asset {
 pub fn History.booked(self) -> Balance { @closed.last()?.balance else Balance.zero() }
 
 pub fn History.booked_holding(self) -> Holding { @marks.last()?.holding else Holding {} }
+
+// The two have the same classes, cost removed, proceeds and adjustments, up to a period.
+pub spec fn History.posts_as(self, other: History, through: Int) -> Bool {
+  every period: Int {
+    period > through or marked(@marks, period) == marked(other.marks, period)
+  }
+    and every period: PeriodId {
+      period > through or @adjustments.get(period) == other.adjustments.get(period)
+    }
+}
 
 // An asset with no cost may have no rows, and still have been sold for something.
 pub fn History.has_figures(self) -> Bool {

@@ -1,6 +1,6 @@
 // One asset's figures for the journal and the balances, in closed and open periods alike.
 import ./balance { Balance }
-import ./history { Adjustment }
+import ./history { Adjustment, History }
 import ./holdings { Holding, Mark, are_in_order, holding_at, marked }
 import ./legacy { PeriodId }
 import ./money { Money }
@@ -25,6 +25,20 @@ pub fn Ledger.position(self, period: Int) -> Position {
 // What a period takes up for the ones before it.
 pub fn Ledger.adjustment(self, period: PeriodId) -> Adjustment {
   @adjustments.get(period) else Adjustment {}
+}
+
+// Up to a period, the ledger has just what's on record in this history.
+pub spec fn Ledger.is_on_record(self, history: History, through: Int) -> Bool {
+  every period: Int {
+    period > through
+      or @at(period) == Position {
+        balance: standing(history.closed, period),
+        holding: marked(history.marks, period),
+      }
+  }
+    and every period: PeriodId {
+      period > through or @adjustments.get(period) == history.adjustments.get(period)
+    }
 }
 
 // Whether the asset may have anything to post, in this period or a later one.
