@@ -3,7 +3,7 @@
 import json { Json }
 import ./depreciation { Asset, final_value, has_no_disposal }
 import ./history { Adjustment, History, as_known, holding_due, open_periods_agree, shows, tracks }
-import ./holdings { dropped_marks_are_ignored, marked, totals }
+import ./holdings { dropped_marks_are_ignored, marked, totals, value_is_within_cost }
 import ./ledger { Ledger }
 import ./legacy { Calendar, PeriodId }
 import ./register { Register }
@@ -253,6 +253,15 @@ pub fn Books.ledger(self, id: Str, asset: Asset) -> Ledger {
     } else if period > @closed_through {
       result.adjustment(period).is_zero()
     }
+  }
+
+  // However the cents are rounded, an open period's accumulated depreciation isn't negative.
+  claim every period: Int {
+    if period > @closed_through and period >= asset.first_period {
+      result.at(period).accumulated_in(asset.class) >= 0
+    }
+  } by {
+    value_is_within_cost(asset, @recalculate(asset), period)
   }
 
   rows = @schedule(id, asset)

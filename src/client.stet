@@ -143,6 +143,11 @@ fn plan_close(
 // The first and last of the periods that end on or between two dates. If there are none, the last
 // comes before the first.
 pub fn Client.journal_periods(self, from: time.Date, through: time.Date) -> (PeriodId, PeriodId) {
+  // No period is offered for posting if it's in the ledger already.
+  claim if succeeds {
+    @books.ledger_start is some(begins) and (result.0 > result.1 or result.0 >= begins.journal)
+  }
+
   (calendar, start) = (@books.calendar, @ledger_start().journal)
   first = Legacy.period_of(calendar, from)
   var last = Legacy.period_of(calendar, through)

@@ -55,7 +55,7 @@ pub spec fn has_no_disposal(events: [Event]) -> Bool {
 }
 
 // The stated cost and each improvement up to a period, in cents.
-spec fn total_cost(stated: Int, events: [Event], period: Int) -> Int {
+pub spec fn total_cost(stated: Int, events: [Event], period: Int) -> Int {
   last = events.last() else return stated
   before = total_cost(stated, events[..events.size - 1], period)
   if last.period <= period and last.change is :improvement(amount) {
@@ -78,16 +78,16 @@ pub spec fn final_value(stated: Int, events: [Event], period: Int) -> Int {
   }
 }
 
-spec fn agrees(balance: Balance, asset: Asset, events: [Event], period: Int) -> Bool {
+pub spec fn agrees(balance: Balance, asset: Asset, events: [Event], period: Int) -> Bool {
   balance.cost.units == total_cost(asset.cost.units, events, period)
     and balance.final_value.units == final_value(asset.final_value.units, events, period)
 }
 
 // The value that's still held, and the value that's been disposed of, in cents.
-spec data Split { held: Int, disposed: Int }
+pub spec data Split { held: Int, disposed: Int }
 
 // Takes a value through one period's events. A disposal takes its share of what's held just then.
-spec fn after_events(opening: Int, events: [Event], period: Int) -> Split {
+pub spec fn after_events(opening: Int, events: [Event], period: Int) -> Split {
   claim if every event in events { event.period != period } { result.held == opening }
   claim has_disposal_in(events, period) or result.disposed == 0
 
@@ -111,7 +111,13 @@ spec fn has_disposal_in(events: [Event], period: Int) -> Bool {
 
 // From the end of one period to the end of the next, each disposal takes its share and nothing else
 // is disposed of. Nor is the charge negative.
-spec fn moves_by(from: Balance, to: Balance, asset: Asset, events: [Event], period: Int) -> Bool {
+pub spec fn moves_by(
+  from: Balance,
+  to: Balance,
+  asset: Asset,
+  events: [Event],
+  period: Int,
+) -> Bool {
   to.disposed.units == from.disposed.units + before_charge(from, asset, events, period).disposed
     and to.charged >= from.charged
 }

@@ -1,8 +1,9 @@
 // What the journal has to know about an asset besides its schedule. It's kept apart from the
 // schedule's rows, since it can change when no value moves, as when a worn-out asset is sold.
-import ./depreciation { Asset, Event, default_class }
+import ./depreciation { Asset, Event, after_events, agrees, default_class, moves_by, total_cost }
 import ./legacy { PeriodId }
 import ./money { Amount }
+import ./schedule { Row, standing }
 
 // The amounts are totals, over all of the disposals so far.
 pub data Holding { class: Text = default_class, cost_removed: Amount = 0, proceeds: Amount = 0 }
@@ -52,6 +53,8 @@ pub spec data Totals { held: Int, removed: Int, proceeds: Int }
 // Takes the stated cost through the events up to a period. A disposal removes its share of the cost
 // that's held just then.
 pub spec fn totals(stated: Int, events: [Event], period: Int) -> Totals {
+  claim result.held + result.removed == total_cost(stated, events, period)
+
   last = events.last() else return Totals { held: stated, removed: 0, proceeds: 0 }
   before = totals(stated, events[..events.size - 1], period)
   if last.period > period { return before }
@@ -161,4 +164,64 @@ pub proof fn earlier_marks_are_summed_up(marks: [Mark], through: Int, period: In
   } else {
     marked(marks, through) == marked(marks, period)
   }
+}
+
+// Cost and value are rounded separately, but an asset is never worth more than the cost it holds.
+// So its accumulated depreciation isn't negative, and a class that holds no cost has no value to
+// show.
+pub proof fn value_is_within_cost(asset: Asset, rows: [Row], period: Int) {
+  require every at: Int {
+    if at >= asset.first_period {
+      agrees(standing(rows, at), asset, asset.events, at)
+        and moves_by(standing(rows, at - 1), standing(rows, at), asset, asset.events, at)
+    }
+  }
+
+  require period >= asset.first_period
+  decreases period - asset.first_period
+  claim standing(rows, period).remaining.units
+    <= totals(asset.cost.units, asset.events, period).held
+
+  if period > asset.first_period {
+    value_is_within_cost(asset, rows, period - 1)
+    events_keep_value_within_cost(
+      asset.cost.units,
+      standing(rows, period - 1).remaining.units,
+      asset.events,
+      period,
+    )
+  } else {
+    no_events_yet(asset.cost.units, asset.events, period - 1)
+    events_keep_value_within_cost(asset.cost.units, asset.cost.units, asset.events, period)
+  }
+}
+
+proof fn no_events_yet(stated: Int, events: [Event], period: Int) {
+  require every event in events { event.period > period }
+  claim totals(stated, events, period).held == stated
+    and totals(stated, events, period).removed == 0
+}
+
+proof fn events_keep_value_within_cost(stated: Int, opening: Int, events: [Event], period: Int) {
+  require every later in 0..events.size {
+    every earlier in 0..later { events[earlier].period <= events[later].period }
+  }
+
+  require 0 <= opening <= totals(stated, events, period - 1).held
+
+  spec value = after_events(opening, events, period)
+  claim 0 <= value.held <= totals(stated, events, period).held
+  claim value.held + value.disposed - opening
+    == total_cost(stated, events, period) - total_cost(stated, events, period - 1)
+
+  if events.last() is some(last) and last.period >= period {
+    events_keep_value_within_cost(stated, opening, events[..events.size - 1], period)
+  } else {
+    no_events_in(stated, events, period)
+  }
+}
+
+proof fn no_events_in(stated: Int, events: [Event], period: Int) {
+  require every event in events { event.period != period }
+  claim totals(stated, events, period) == totals(stated, events, period - 1)
 }
