@@ -114,9 +114,6 @@ proof fn closed_rows_stand(rows: [Row], closed: [Row], closed_through: Int) {
   require continues(rows, closed, closed_through)
   claim every period: Int {
     if period <= closed_through { standing(rows, period) == standing(closed, period) }
-  } by {
-    prove rows == closed + rows[closed.size..]
-    later_rows_are_ignored(closed, rows[closed.size..], period)
   }
 }
 

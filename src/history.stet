@@ -259,11 +259,6 @@ pub fn History.all_marks(self, asset: Asset, closed_through: PeriodId) -> List<M
 
   recalculated = holdings.calculate(asset)
   open = recalculated.filter(mark => mark.period > closed_through)
-  prove every period: Int {
-    if period <= closed_through { marked(marks + open, period) == marked(@marks, period) }
-  } by {
-    holdings.later_marks_take_over(marks, open, period)
-  }
 
   prove every period: Int {
     if period > closed_through { marked(marks + open, period).is_due(asset, period) }

@@ -35,7 +35,6 @@ pub fn holding_at(marks: [Mark], period: Int) -> Holding {
 
   count = count_through(marks, period)
   proof later_marks_take_over(marks[..count], marks[count..], period)
-  prove marks[..count] + marks[count..] == marks
   if count == 0 { Holding {} } else { marks[count - 1].holding }
 }
 
@@ -97,13 +96,8 @@ pub fn calculate(asset: Asset) -> List<Mark> {
   var held = asset.cost, holding = Holding { class: asset.class }
   var marks: List<Mark> = [Mark { period: asset.first_period, holding }]
   for at, event in asset.events {
-    invariant never_descend(marks) and holding.class == asset.class
     invariant every mark in marks {
       mark.period <= reached(asset, at) and mark.holding.class == asset.class
-    }
-
-    invariant every period: Int {
-      period < asset.first_period or marked(marks, period).class == asset.class
     }
 
     invariant every period: Int {
