@@ -3,7 +3,8 @@
 `handover` takes over a client's depreciation schedules from the firm's old C module, which is in
 legacy/. It keeps that module's accounting periods and closed figures, and works out new charges for
 improvements, revised lifetimes and partial disposals. Where they differ from the closed figures, it
-proposes an adjustment in the first open period.
+proposes an adjustment in the first open period. It also prints the journal to post for each period,
+and the balances to check it by.
 
 ## Running it
 
@@ -15,6 +16,8 @@ beside it. Each client has a folder, such as example/.
     tmp/main adjustments example
     tmp/main close example --through 2026-01-31 --accept
     tmp/main schedule example --by period --csv
+    tmp/main journal example --from 2026-01-01 --through 2026-01-31
+    tmp/main balances example --through 2026-01-31
 
 The second and third print:
 
@@ -23,11 +26,11 @@ The second and third print:
     laptops  FY2025  closed    1,566.72    1,566.72        0.00       1,866.56       1,866.56
     laptops  FY2026  open      1,566.56    1,272.81     -293.75         300.00         225.00
 
-    Asset    Period          Cost  Rounding  Catch-up  Disposed  Remaining
-    oven     2026-01-31  2,400.00     -0.11    -27.71      0.00   2,427.82
-    van      2026-01-31      0.00      0.13      0.00      0.00      -0.13
-    laptops  2026-01-31      0.00     -0.11      0.00      0.00       0.11
-    Total                2,400.00     -0.09    -27.71      0.00   2,427.80
+    Asset    Period      Old class      Cost  Rounding  Catch-up  Disposed  Remaining  Cost removed  Proceeds
+    oven     2026-01-31             2,400.00     -0.11    -27.71      0.00   2,427.82          0.00      0.00
+    van      2026-01-31                 0.00      0.13      0.00      0.00      -0.13          0.00      0.00
+    laptops  2026-01-31                 0.00     -0.11      0.00      0.00       0.11          0.00      0.00
+    Total                           2,400.00     -0.09    -27.71      0.00   2,427.80          0.00      0.00
 
 *Rounding* is the depreciation that the old module's rounding missed, or if it's negative,
 overcharged. *Catch-up* is the depreciation that's due for anything else in the closed periods, such
@@ -40,20 +43,44 @@ as an improvement or a corrected cost.
 | `compare` | Sets each schedule beside the old module's, with the same options. |
 | `adjustments` | Lists what the first open period has to take up. It takes `--csv`. |
 | `close` | Records the new figures for more periods. If that books adjustments, it needs `--accept`. |
+| `journal` | Prints the entries for each period that ends on or between `--from` and `--through`. It takes `--asset ID` and `--csv`. |
+| `balances` | Prints the cost held, accumulated depreciation and value remaining of each class that holds cost. `--through` has to end a period, open or closed. It takes `--csv`. |
 
 It exits with 1 if it refuses or can't use a file, 2 for a wrong command line, and 3 if the work was
 done but its output was lost.
+
+## The journal and the balances
+
+*Cost held* is cost plus improvements, less the *cost removed* by disposals. *Accumulated
+depreciation* is cost held less value remaining. A period has these entries, in this order, with one
+netted line for each class and account that doesn't come to zero.
+
+| Entry | What it posts |
+|-|-|
+| `transfer` | In the first open period, an asset whose class has changed takes its closed cost held and accumulated depreciation to the new class, where its other entries go. |
+| `adjustment` | The amounts that `adjustments` lists, posted as below. Rounding and catch-up are depreciation. |
+| `additions` | Debits Cost and credits Purchases with new assets and improvements. |
+| `disposals` | Credits Cost with the cost removed, debits Accumulated depreciation with that less the value disposed of, and debits Proceeds. Gain or loss takes the balance. |
+| `depreciation` | Debits Depreciation and credits Accumulated depreciation with the charge. |
+
+The periods that `adopt` closed are already posted, so `journal` refuses them. `balances` shows them.
+
+Both commands refuse books that an earlier version closed, until another period is closed. That close
+takes the classes, cost removed and proceeds as they stand, with no adjustment for them. Balances
+start at its last period and journals after it, so its own periods still have to be posted by hand.
 
 ## A client's folder
 
 - **assets.csv** has `asset` (an id), `in_service` (a date), `cost`, `final_value`, `life_months` and
   `method`, which is `equal` or `declining`. Declining amounts need a yearly `rate`, such as `30%`.
+  It may have a `class`, which is `General` if it's blank.
 - **events.csv** has `asset`, `date` and `event`, and may be empty. An `improvement` needs an `amount`.
   A `revised_life` needs `life_months`, which is the whole life from the start. A `disposal` needs a
-  `share` of what's still held, such as `25%`, `1 of 3` or `100%`.
+  `share` of what's still held, such as `25%`, `1 of 3` or `100%`, and may have `proceeds`.
 - **closed.json** is written by `adopt` and `close`. It's the only record of the closed figures, so
   back it up, and don't edit it. It has a checksum, and is refused if it has changed. One that an
-  earlier version wrote gets its checksum when the next period is closed.
+  earlier version wrote gets its checksum when the next period is closed. An earlier version can't
+  read one that this version wrote.
 
 The CSV files are UTF-8, with dates as 2026-01-31 and amounts as 1234.50. The first line has the
 headings, which all have to differ. Other columns are ignored. NOTES.md has the accounting conventions.
@@ -77,6 +104,8 @@ have if no period were closed.
 **Adjustments**
 - An adjustment is the whole difference between the closed balance and the recalculated one, at the
   end of the closed periods. The list of adjustments has each one once, and nothing else.
+- It has the whole difference in cost removed and proceeds too, and a change of class just when the
+  closed cost held isn't zero. For an earlier version's books, it has none of those three.
 - Its rounding is the difference in depreciation that `adopt` found on just the facts that the old
   module knew, until a close books it.
 - Every open period, including the first, ends at its recalculated balance. The first has the
@@ -94,6 +123,18 @@ have if no period were closed.
 - Once an asset is in service, no open period has it below its stated final value, less the share of
   each disposal so far. Its schedule ends exactly there.
 
+**The journal and the balances**
+- Every entry's debits equal its credits. Each posting is the net of one class and account, on one
+  side, and none is left out unless it's zero.
+- Each entry nets to what the table above gives for the assets that it's made from. For each class,
+  their previous balances plus the period's entries give that period's balances, to the cent.
+- An asset's entries and balances come from just its class, balance, cost removed, proceeds and
+  adjustment. In a closed period those never change, whatever its facts are now and however many more
+  periods are closed. `close` records them as they stood just before, on the same facts.
+- In an open period, an asset has its present class and its proceeds so far, and each disposal has
+  removed its share of the cost held, with the part kept rounded to the nearest cent, halves up. Once
+  it's in service, its accumulated depreciation isn't negative.
+
 ## What's tested, or checked as it runs
 
 - The size of each charge is tested against a plain version, and against the old module's, whose
@@ -101,6 +142,10 @@ have if no period were closed.
 - Nothing is proved about the C code, which runs in a sandbox. Its periods are tested against a plain
   version, and its charges on examples. Each old schedule is checked against the final value on every
   call, and refused if it goes below.
+- Gathering the assets for `journal` and `balances`, and laying out and ordering the lines, are tested
+  against a plain version, on generated clients that are corrected and closed again and again. That
+  test also checks what `adopt` fixes, and that the lines balance, reconcile and stay as they were
+  closed. Which periods the dates choose, and which are refused, is tested on examples.
 - The lines of `schedule` and `compare`, with their grouping and columns, are tested against plain
   versions. Turning any report into text or CSV is tested on examples.
 - Reading the command line and the CSV files, and finding the period of an asset's or an event's
@@ -109,5 +154,5 @@ have if no period were closed.
   Reading and writing the file are tested, with crashes, power cuts and two commands at once.
 - The checksum and the sums in closed.json are checked each time it's read. That doesn't notice an
   older copy that's put back, or an edit that balances in a file with no checksum, or with a new one.
-- test/large.sh takes 5,000 assets with monthly periods through every command. Each takes a few
-  seconds at most, and under 500 MB.
+- test/large.sh takes 5,000 assets in 50 classes, with monthly periods, through every command. Each
+  takes a few seconds at most, and under 500 MB.
