@@ -1,16 +1,18 @@
 # Notes
 
 ## Open questions
-- **Which class takes a correction to an asset that's gone?** If I change both the class and the
-  proceeds of an asset that was all sold in a closed period, it has no cost held to transfer. Here
-  its Old class is blank, and the correction goes to the new class, while the sale stays in the old.
+- **What if I revise a final value to more than the value remaining?** The schedule could then end at
+  the final value only by writing the asset up, so the event is refused, to keep rule 3. To just stop
+  the charges, enter the value remaining, which the refusal gives. If a higher amount should stop them
+  too, rule 3 has to change.
 
 ## Rules that must always hold
 1. A figure in a closed period never changes, whatever I enter or correct later.
 2. An asset's total cost equals the depreciation charged, the value disposed of and the value
    remaining, to the cent, in every period.
 3. No charge takes an asset below its stated final value, and its schedule ends exactly there. A
-   partial disposal shrinks the final value by its share, and an improvement can't raise it.
+   revision replaces the final value from its period on, a partial disposal shrinks it by its share,
+   and an improvement can't raise it.
 4. Every difference from the closed figures is shown to me as an adjustment in the first open
    period, and is booked once. Old rounding is shown apart from the rest.
 5. A date is in the same accounting period that the old module put it in.
@@ -21,10 +23,12 @@
 9. A closed period's journal and balances never change, whatever I correct later.
 10. For each class, the previous period's balances plus this period's journal give this period's
     balances, to the cent.
+11. A revised final value changes no figure in a period before its own, and never changes an asset's
+    cost held.
 
 ## Other rules
-- The old module knew equal and declining amounts, and whole disposals. An improvement, a revised life
-  or a partial disposal that's dated in its periods is caught up in the first open period.
+- The old module knew equal and declining amounts, and whole disposals. Any other event that's dated
+  in its periods is caught up in the first open period.
 - A difference is booked all at once, however large. `--accept` books whatever is due when `close`
   runs, and prints it, even if `adjustments` showed something else before.
 - The period of purchase has a whole charge. An event takes effect at the start of its period, so
@@ -37,6 +41,9 @@
   life is left, as for an improvement to a worn-out asset with no revised life, it's charged at once.
 - Events go in order of date. On one day disposals come first, and otherwise the file's order holds.
   An event before the asset is in service, or after all of it is disposed of, is refused.
+- A revised final value is for all that's still held, and may be higher or lower than before. It's
+  checked against the recalculated value remaining, after all of its period's events and before the
+  charge. So an improvement in the same period counts, and a correction can get an old revision refused.
 - The value disposed of is book value, and the gain or loss is the proceeds less that. A disposal also
   removes its share of the cost held, even from a worn-out asset. The part kept is rounded to the
   nearest cent, with halves up.
@@ -45,12 +52,13 @@
 - Closing fixes each period's classes, cost removed and proceeds. A later difference in either amount,
   at the end of the closed periods, is an adjustment. So is a change of class, if the asset's closed
   cost held isn't zero. None of those adds a line to `schedule` or `compare`.
+- A correction to an asset that's gone goes to its new class, while its sale stays in the old one.
 - `adopt` fixes the classes as they stand, and the stated cost and proceeds of each whole disposal in
   its periods. What a partial disposal removed or brought in then is an adjustment.
 - A journal's dates needn't end periods. If no period ends on or between them, it's empty, even among
   those that are already posted. A date outside the old module's years is refused.
-- A correction to assets.csv applies from the asset's start, so it's caught up. To change a life from
-  now on, enter a `revised_life`.
+- A correction to assets.csv applies from the asset's start, so it's caught up. To change a life or a
+  final value from now on, enter a `revised_life` or a `revised_final_value`.
 - An asset with closed figures has to stay in assets.csv, under the same id, in the same case. That
   includes one with proceeds and no cost. To reverse one that was entered by mistake, set its cost and
   final value to 0, and remove its events.
@@ -67,5 +75,5 @@
 - To adopt or close, `--through` has to be the last day of a period, and no later than today in UTC.
   Closing a closed period again changes nothing, and no period can be reopened.
 - A client's total cost is at most 9,999,999,999,999.99, which is the 15 digits that a spreadsheet
-  keeps, and so are its total proceeds. A yearly rate is at most 1,200%, and the old module knows the
-  financial years 1000 to 9999.
+  keeps, and so are its total proceeds. A revised final value counts toward neither. A yearly rate is
+  at most 1,200%, and the old module knows the financial years 1000 to 9999.
