@@ -34,7 +34,7 @@ pub fn Balance.bought(cost: Amount, final_value: Amount) -> Balance {
 }
 
 // The amounts that a report shows are the same. The final value isn't one of them.
-pub spec fn Balance.shows_as(self, other: Balance) -> Bool {
+pub fn Balance.shows_as(self, other: Balance) -> Bool {
   @cost == other.cost
     and @charged == other.charged
     and @disposed == other.disposed
@@ -56,6 +56,12 @@ pub fn Balance.charge(edit self, amount: Amount) {
 
   @charged += amount
   @remaining -= amount
+}
+
+pub fn Balance.revise(edit self, final_value: Amount) {
+  require final_value <= @remaining
+
+  @final_value = final_value
 }
 
 // The final value shrinks in the same proportion as the remaining value.

@@ -80,6 +80,16 @@ test "saved books that break a rule aren't read" {
   expect json.try_decode<Books>(saved.replace(good, bad)) is none
 }
 
+fn last_final_value(asset: Asset) -> Money {
+  var final_value = asset.final_value
+  for event in asset.events {
+    if event.change is :revised_final_value(amount) { final_value = amount }
+    if event.change is :disposal(share, _) { final_value = share.leaves(final_value) }
+  }
+
+  final_value
+}
+
 // Each round replaces all of the asset's facts, and then closes some more periods.
 test "closed rows outlast any rewriting of the register" (
   first: Sample,
@@ -87,10 +97,10 @@ test "closed rows outlast any rewriting of the register" (
   adopted: Offset,
   rounds: List<(Sample, Offset)>,
 ) {
-  var books = Books.adopt(only(first.asset()), calendar_of(pattern), 2019 + adopted)
+  var books = Books.adopt(only(first.asset(pattern)), calendar_of(pattern), 2019 + adopted)
   var closed = copy books.history("lathe").closed
   for (sample, periods) in rounds {
-    (asset, through) = (sample.asset(), books.closed_through)
+    (asset, through) = (sample.asset(pattern), books.closed_through)
     rows = books.schedule("lathe", asset)
     expect rows.filter(row => row.period <= through) == closed
     expect schedule.is_in_order(rows)
@@ -103,7 +113,7 @@ test "closed rows outlast any rewriting of the register" (
         - balance_at(fresh, through).charged
         + adjustment.rounding
         + adjustment.catch_up
-    expect balance_at(rows, 9999).remaining == balance_at(fresh, 9999).final_value
+    expect balance_at(rows, 9999).remaining == last_final_value(asset)
 
     books.close(only(asset), through + 1 + periods)
     books = json.decode_saved<Books>(json.encode(books))

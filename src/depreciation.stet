@@ -7,8 +7,11 @@ import ./schedule { Row, ascends, standing }
 
 pub type PeriodMonths = Int where 1 <= it <= 12
 
-// A revised life is the whole life, counted from the start of the asset's first period.
-pub type Change = improvement(Amount) | revised_life(LifeMonths) | disposal(Share, proceeds: Amount)
+pub type Change =
+  | improvement(Amount)
+  | revised_life(LifeMonths)     // The whole life, from the start of the asset's first period.
+  | revised_final_value(Amount)  // For all that's still held.
+  | disposal(Share, proceeds: Amount)
 
 // A change takes effect at the start of its period, before that period's charge.
 pub data Event { period: PeriodId, change: Change }
@@ -36,6 +39,10 @@ fn are_in_order(first_period: PeriodId, events: [Event]) -> Bool {
   }
 }
 
+// Once this period's events are done, the revised final value is above the value remaining. No
+// charges could end there.
+pub data FinalValueTooHigh { period: PeriodId, final_value: Amount, remaining: Amount }
+
 // An amount that's charged in equal parts. Its running total is rounded, and not each part, so the
 // rounding never builds up.
 data Spread { amount: Amount, from_age: Int }
@@ -47,6 +54,8 @@ type Progress {
   age: Int = 0,
   life_months: LifeMonths,
   spread: Spread,
+  // A revised final value waits here until the period's other events have changed what remains.
+  revision: Amount? = none,
   rows: List<Row> = [],
 }
 
@@ -97,7 +106,7 @@ pub spec fn after_events(opening: Int, events: [Event], period: Int) -> Split {
 
   match last.change {
     :improvement(amount) => Split { ..before, held: before.held + amount.units }
-    :revised_life(_) => before
+    :revised_life(_) | :revised_final_value(_) => before
     :disposal(share, _) => {
       held = share.exactly_leaves(before.held)
       Split { held, disposed: before.disposed + before.held - held }
@@ -154,29 +163,44 @@ spec fn Progress.agrees(self, asset: Asset, events: [Event]) -> Bool {
 }
 
 pub fn calculate(asset: Asset, period_months: PeriodMonths) -> List<Row> {
+  try_calculate(asset, period_months) catch _ {
+    panic("the register refuses a final value that's too high")
+  }
+}
+
+pub fn try_calculate(asset: Asset, period_months: PeriodMonths) -> List<Row> {
   // A Balance adds up to its cost and keeps above its final value. These are the right two amounts.
-  claim every row in result { agrees(row.balance, asset, asset.events, row.period) }
+  claim if succeeds {
+    every row in result { agrees(row.balance, asset, asset.events, row.period) }
+  }
 
   // That holds in the periods with no row too, so no event is passed over.
   claim every period: Int {
-    if period >= asset.first_period {
+    if succeeds and period >= asset.first_period {
       agrees(standing(result, period), asset, asset.events, period)
     }
   }
 
   // Value is disposed of only by a disposal, and by its share.
   claim every period: Int {
-    if period >= asset.first_period {
+    if succeeds and period >= asset.first_period {
       moves_by(standing(result, period - 1), standing(result, period), asset, asset.events, period)
     }
   }
 
-  claim every row in result { row.rounding == 0 and row.catch_up == 0 }
-  claim ascends(result)
-  claim result.first() is some(row) and row.period == asset.first_period
+  claim if succeeds {
+    every row in result { row.rounding == 0 and row.catch_up == 0 }
+  }
+
+  claim if succeeds { ascends(result) }
+  claim if succeeds {
+    result.first() is some(row) and row.period == asset.first_period
+  }
 
   // Nothing is left uncharged at the end.
-  claim result.last() is some(row) and row.balance.remaining == row.balance.final_value
+  claim if succeeds {
+    result.last() is some(row) and row.balance.remaining == row.balance.final_value
+  }
 
   balance = Balance.bought(asset.cost, asset.final_value)
   var progress = Progress {
@@ -216,7 +240,11 @@ fn Progress.apply(edit self, change: Change) {
   match change {
     :improvement(amount) => @balance.improve(amount)
     :revised_life(months) => @life_months = months
-    :disposal(share, _) => @balance.dispose(share)
+    :revised_final_value(amount) => @revision = amount
+    :disposal(share, _) => {
+      @balance.dispose(share)
+      @revision = @revision.map(amount => share.leaves(amount))
+    }
   }
 
   @restart_spread()
@@ -228,13 +256,25 @@ fn Progress.finish_period(edit self, declining_rate: Rate?, period_months: Perio
     standing(@rows, period) == if period < @period { standing(old @rows, period) } else { @balance }
   }
 
+  @settle_revision()
   @age += period_months
   equal = @equal_charge()
   declining = declining_charge(@balance, declining_rate, period_months)
   @balance.charge(max(equal, declining))
   if declining > equal { @restart_spread() }
 
-  if @rows.last()?.balance != @balance { @rows.push(Row { period: @period, balance: @balance }) }
+  if @rows.last() is some(last) and last.balance.shows_as(@balance) { return }
+  @rows.push(Row { period: @period, balance: @balance })
+}
+
+fn Progress.settle_revision(edit self) {
+  final_value = @revision.take() else return
+  if final_value > @balance.remaining {
+    fail FinalValueTooHigh { period: @period, final_value, remaining: @balance.remaining }
+  }
+
+  @balance.revise(final_value)
+  @restart_spread()
 }
 
 // What it takes to bring the spread up to date.

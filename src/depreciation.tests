@@ -76,6 +76,57 @@ test "a whole disposal ends the schedule, with no charge in its period" {
   expect balance_at(calculate(sold, 12), 2021).disposed == 600
 }
 
+test "a revised final value changes only the charges from its period on" {
+  van = Asset { ..asset(1000, 48), final_value: 200 }
+  expect charges(van.after(2022, :revised_final_value(400))) == "200.00 200.00 100.00 100.00"
+  expect charges(van.after(2022, :revised_final_value(0))) == "200.00 200.00 300.00 300.00"
+  expect charges(van.after(2021, :revised_final_value(500)).after(2023, :revised_final_value(0)))
+    == "200.00 100.00 100.00 600.00"
+  expect charges(van.after(2025, :revised_final_value(50)))
+    == "200.00 200.00 200.00 200.00 0.00 150.00"
+}
+
+test "declining charges stop at a higher final value, and start again for a lower one" {
+  van = Asset { ..asset(10_000, 60), declining_rate: 40 }.after(2021, :revised_final_value(5000))
+  expect charges(van) == "4000.00 1000.00"
+  expect charges(van.after(2023, :revised_final_value(2000)))
+    == "4000.00 1000.00 0.00 2000.00 1000.00"
+}
+
+const half = Share { part: 1, whole: 2 }
+
+test "a later disposal shrinks a revised final value, even in the same period" {
+  revised = asset(1000, 48).after(2021, :revised_final_value(300))
+  expect charges(revised.after(2021, :disposal(half, 0))) == "250.00 75.00 75.00 75.00"
+  expect charges(revised.after(2022, :disposal(half, 0))) == "250.00 150.00 75.00 75.00"
+}
+
+test "a final value may be raised to the value remaining, and then nothing moves" {
+  van = asset(1000, 48)
+  expect calculate(van.after(2022, :revised_final_value(500)), 12) == calculate(van, 12)[..2]
+  expect try_calculate(van.after(2022, :revised_final_value(500.01)), 12) fails FinalValueTooHigh {
+    period: 2022,
+    final_value: 500.01,
+    remaining: 500,
+  }
+}
+
+test "a final value is too high only if it still is after its period's other events" {
+  raised = asset(1000, 48).after(2022, :revised_final_value(600))
+  expect charges(raised.after(2022, :improvement(300))) == "250.00 250.00 100.00 100.00"
+  expect charges(raised.after(2022, :revised_final_value(400))) == "250.00 250.00 50.00 50.00"
+  expect try_calculate(raised.after(2022, :disposal(half, 0)), 12) fails FinalValueTooHigh {
+    period: 2022,
+    final_value: 300,
+    remaining: 250,
+  }
+
+  expect try_calculate(raised.after(2023, :improvement(300)), 12) fails FinalValueTooHigh {
+    period: 2022,
+    ..,
+  }
+}
+
 type ShortLife = Int where 1 <= it <= 600
 
 // This is what justifies calling the whole difference "rounding".
@@ -113,7 +164,7 @@ fn nearest(numerator: Int, denominator: Int) -> Int {
 
 // A plain version, in cents. At each change it writes out a fresh plan of equal charges, one for
 // each period of the life that's left. Returns (cost, charged, disposed, remaining) for each
-// period.
+// period, up to any that starts below its final value.
 fn model(asset: Asset, months: Int, periods: Int) -> List<(Int, Int, Int, Int)> {
   var cost = Int(asset.cost.units), charged = 0, disposed = 0, floor = Int(asset.final_value.units)
   var life = Int(asset.life_months), plan = List<Int>(), needs_plan = true
@@ -124,6 +175,7 @@ fn model(asset: Asset, months: Int, periods: Int) -> List<(Int, Int, Int, Int)> 
       match event.change {
         :improvement(amount) => cost += amount.units
         :revised_life(revised) => life = revised
+        :revised_final_value(amount) => floor = amount.units
         :disposal(share, _) => {
           disposed = cost
             - charged
@@ -134,6 +186,8 @@ fn model(asset: Asset, months: Int, periods: Int) -> List<(Int, Int, Int, Int)> 
     }
 
     value = cost - charged - disposed
+    if value < floor { break }
+
     if needs_plan {
       left = max(life - done * months, 1)
       plan = []
@@ -154,10 +208,31 @@ fn model(asset: Asset, months: Int, periods: Int) -> List<(Int, Int, Int, Int)> 
 }
 
 test "the schedule matches a plain version" (sample: Sample, pattern: Pattern) {
-  rows = calculate(sample.asset(), pattern.months)
-  for done, expected in model(sample.asset(), pattern.months, 80) {
-    found = balance_at(rows, sample.asset().first_period + done)
+  accepted = sample.asset(pattern)
+  (rows, balances) = (calculate(accepted, pattern.months), model(accepted, pattern.months, 80))
+  expect balances.size == 80
+  for done, expected in balances {
+    found = balance_at(rows, accepted.first_period + done)
     expect (found.cost.units, found.charged.units, found.disposed.units, found.remaining.units)
       == expected
   }
+
+  // A period has a row only if something moves, or it's the first.
+  var distinct = copy balances
+  distinct.dedup()
+  expect rows.size == distinct.size
+}
+
+test "a final value is refused just where the plain version falls below it" (
+  sample: Sample,
+  pattern: Pattern,
+) {
+  entered = sample.as_entered()
+  reached = model(entered, pattern.months, 80).size
+  _ = try_calculate(entered, pattern.months) catch refused {
+    expect refused.period == entered.first_period + reached
+    return
+  }
+
+  expect reached == 80
 }

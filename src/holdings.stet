@@ -60,7 +60,7 @@ pub spec fn totals(stated: Int, events: [Event], period: Int) -> Totals {
 
   match last.change {
     :improvement(amount) => Totals { ..before, held: before.held + amount.units }
-    :revised_life(_) => before
+    :revised_life(_) | :revised_final_value(_) => before
     :disposal(share, proceeds) => {
       held = share.exactly_leaves(before.held)
       Totals {
@@ -113,7 +113,7 @@ pub fn calculate(asset: Asset) -> List<Mark> {
 
     match event.change {
       :improvement(amount) => held += amount
-      :revised_life(_) => {}
+      :revised_life(_) | :revised_final_value(_) => {}
       :disposal(share, proceeds) => {
         kept = share.leaves(held)
         holding.cost_removed += held - kept

@@ -160,7 +160,8 @@ test "journals and balances match a plain version, and outlast any correction" (
 ) {
   start = 2020 * 12 / pattern.months
   calendar = Calendar { pattern, end_month: 6, end_day: 30, week_end: 6 }
-  var register: Register = Map.of_pairs([("van", van.asset(start)), ("lathe", lathe.asset(start))])
+  var register: Register =
+    Map.of_pairs([("van", van.asset(pattern, start)), ("lathe", lathe.asset(pattern, start))])
   handover = start + posted
   var books = Books.adopt(register, calendar, handover), booked = Map<Text, Totals>()
   var journal = List<Line>(), balances = Map<Int, List<Line>>()
@@ -173,7 +174,7 @@ test "journals and balances match a plain version, and outlast any correction" (
   }
 
   for round in rounds {
-    register[round.id.name] = round.sample.asset(start)
+    register[round.id.name] = round.sample.asset(pattern, start)
     through = books.closed_through + round.periods
     for period in books.closed_through + 1..=through {
       var all = List<Debit>()
@@ -196,7 +197,7 @@ test "journals and balances match a plain version, and outlast any correction" (
     books = json.decode_saved<Books>(json.encode(books))
   }
 
-  for id in register.keys() { register[id] = lathe.asset(start + 1) }
+  for id in register.keys() { register[id] = lathe.asset(pattern, start + 1) }
   expect reports.journals(books, register, handover + 1, books.closed_through).lines == journal
   for period, lines in balances {
     expect reports.balances(books, register, period).lines == lines

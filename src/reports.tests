@@ -10,12 +10,12 @@ fn Story.client(self) -> (Books, Register) {
   start = 2020 * 12 / @pattern.months
   calendar = Calendar { pattern: @pattern, end_month: 6, end_day: 30, week_end: 6 }
   var register = Register()
-  register["van"] = @van.asset(start)
-  register["lathe"] = @lathe.asset(start)
+  register["van"] = @van.asset(@pattern, start)
+  register["lathe"] = @lathe.asset(@pattern, start)
   books = Books.adopt(register, calendar, start - 1 + @closed)
 
-  register["lathe"] = @corrected.asset(start)
-  register["desk"] = @lathe.asset(start)
+  register["lathe"] = @corrected.asset(@pattern, start)
+  register["desk"] = @lathe.asset(@pattern, start)
   (books, register)
 }
 
