@@ -620,6 +620,148 @@ test "a spreadsheet can't run a class as a formula, or change it as a number" wi
   })
 }
 
+const reviewed_assets = """
+  asset,in_service,cost,final_value,life_months,method,rate,class
+  van,2024-01-10,24000.00,4000.00,48,equal,,Vehicles
+  laptops,2025-01-20,5000.00,300.00,36,equal,,Office
+  tills,2024-01-03,1200.00,200.00,12,equal,,Office
+  oven,2025-01-06,9000.00,500.00,48,declining,30.0%,Plant
+  racks,2026-01-05,10000.00,1000.00,18,equal,,Plant
+
+  """
+
+const reviewed_events = """
+  asset,date,event,amount,life_months,share,proceeds
+  van,2026-02-15,revised_final_value,6000.00,,,
+  laptops,2025-08-01,revised_final_value,0.00,,,
+  tills,2026-05-10,revised_final_value,50.00,,,
+  oven,2026-01-01,revised_final_value,4500.00,,,
+  racks,2026-04-20,revised_final_value,2000.01,,,
+  racks,2026-04-20,disposal,,,1 of 4,1500.00
+  racks,2026-10-01,disposal,,,1 of 2,
+
+  """
+
+// A client that has revised its final values, on both sides of the handover.
+fn with_reviewed_client(scene: fn()) {
+  with_client(() => {
+    write_file("c/assets.csv", reviewed_assets)
+    write_file("c/events.csv", reviewed_events)
+    expect output("adopt c --periods quarterly --year-end 12-31 --through 2025-12-31")
+      == "Closed through 2025-12-31 with the old module's figures.\n"
+    scene()
+  })
+}
+
+test "a revised final value changes the charges from then on, and not the old ones" with scenarios {
+  with_reviewed_client(() => {
+    expect output("schedule c") == """
+      Asset    Period  Status    Opening      Added    Charge  Rounding  Catch-up  Disposed  Remaining
+      van      FY2024  closed       0.00  24,000.00  5,000.00      0.00      0.00      0.00  19,000.00
+      van      FY2025  closed  19,000.00       0.00  5,000.00      0.00      0.00      0.00  14,000.00
+      van      FY2026  open    14,000.00       0.00  4,000.00      0.00      0.00      0.00  10,000.00
+      van      FY2027  open    10,000.00       0.00  4,000.00      0.00      0.00      0.00   6,000.00
+      laptops  FY2025  closed       0.00   5,000.00  1,566.68      0.00      0.00      0.00   3,433.32
+      laptops  FY2026  open     3,433.32       0.00  1,686.67     -0.01     59.99      0.00   1,686.67
+      laptops  FY2027  open     1,686.67       0.00  1,686.67      0.00      0.00      0.00       0.00
+      tills    FY2024  closed       0.00   1,200.00  1,000.00      0.00      0.00      0.00     200.00
+      tills    FY2026  open       200.00       0.00    150.00      0.00      0.00      0.00      50.00
+      oven     FY2025  closed       0.00   9,000.00  2,411.14      0.00      0.00      0.00   6,588.86
+      oven     FY2026  open     6,588.86       0.00  1,765.19      0.02      0.00      0.00   4,823.65
+      oven     FY2027  open     4,823.65       0.00    323.65      0.00      0.00      0.00   4,500.00
+      racks    FY2026  open         0.00  10,000.00  3,687.50      0.00      0.00  4,437.50   1,875.00
+      racks    FY2027  open     1,875.00       0.00    874.99      0.00      0.00      0.00   1,000.01
+
+      """
+    expect output("schedule c --by period --asset racks") == """
+      Asset  Period      Status   Opening      Added    Charge  Rounding  Catch-up  Disposed  Remaining
+      racks  2026-03-31  open        0.00  10,000.00  1,500.00      0.00      0.00      0.00   8,500.00
+      racks  2026-06-30  open    8,500.00       0.00    875.00      0.00      0.00  2,125.00   5,500.00
+      racks  2026-09-30  open    5,500.00       0.00    875.00      0.00      0.00      0.00   4,625.00
+      racks  2026-12-31  open    4,625.00       0.00    437.50      0.00      0.00  2,312.50   1,875.00
+      racks  2027-03-31  open    1,875.00       0.00    437.49      0.00      0.00      0.00   1,437.51
+      racks  2027-06-30  open    1,437.51       0.00    437.50      0.00      0.00      0.00   1,000.01
+
+      """
+    expect output("compare c --asset van") == """
+      Asset  Period  Status  Old charge  New charge  Difference  Old remaining  New remaining
+      van    FY2024  closed    5,000.00    5,000.00        0.00      19,000.00      19,000.00
+      van    FY2025  closed    5,000.00    5,000.00        0.00      14,000.00      14,000.00
+      van    FY2026  open      5,000.00    4,000.00   -1,000.00       9,000.00      10,000.00
+      van    FY2027  open      5,000.00    4,000.00   -1,000.00       4,000.00       6,000.00
+
+      """
+  })
+}
+
+test "a revision in a closed period is caught up, and a later one replaces it" with scenarios {
+  with_reviewed_client(() => {
+    expect output("close c --through 2026-03-31 --accept") == """
+      Asset    Period      Old class  Cost  Rounding  Catch-up  Disposed  Remaining  Cost removed  Proceeds
+      laptops  2026-03-31             0.00     -0.01     59.99      0.00     -59.98          0.00      0.00
+      oven     2026-03-31             0.00      0.02      0.00      0.00      -0.02          0.00      0.00
+      Total                           0.00      0.01     59.99      0.00     -60.00          0.00      0.00
+      Closed through 2026-03-31.
+
+      """
+    expect output("journal c --from 2026-01-01 --through 2026-12-31 --asset tills") == """
+      Period      Entry         Class   Account                    Debit  Credit
+      2026-06-30  depreciation  Office  Accumulated depreciation    0.00  150.00
+      2026-06-30  depreciation  Office  Depreciation              150.00    0.00
+      Total                                                       150.00  150.00
+
+      """
+
+    events = reviewed_events + "van,2027-01-01,revised_final_value,3000.00,,,\n"
+    write_file("c/events.csv", events)
+    expect output("schedule c --asset van") == """
+      Asset  Period  Status         Opening      Added    Charge  Rounding  Catch-up  Disposed  Remaining
+      van    FY2024  closed            0.00  24,000.00  5,000.00      0.00      0.00      0.00  19,000.00
+      van    FY2025  closed       19,000.00       0.00  5,000.00      0.00      0.00      0.00  14,000.00
+      van    FY2026  part closed  14,000.00       0.00  4,000.00      0.00      0.00      0.00  10,000.00
+      van    FY2027  open         10,000.00       0.00  7,000.00      0.00      0.00      0.00   3,000.00
+
+      """
+
+    write_file("c/events.csv", events + "van,2027-06-01,revised_final_value,,,,\n")
+    expect run_command("schedule c")
+      == refused("events.csv: line 10: revised_final_value needs amount, and no other value")
+  })
+}
+
+test "a final value above the value remaining stops every command" with scenarios {
+  command = each(
+    "schedule c --asset lathe",
+    "compare c",
+    "adjustments c",
+    "close c --through 2020-12-31 --accept",
+    "journal c --from 2020-01-01 --through 2020-12-31",
+    "balances c --through 2020-12-31",
+    adopt,
+  )
+  with_client(() => {
+    if command != adopt { _ = output(adopt) }
+    saved = read_file("c/closed.json")
+    write_file("c/events.csv", "{no_events}van,2020-06-01,revised_final_value,6000.01,,\n")
+    expect run_command(command) == refused(
+      "events.csv: line 2: the final value of van would be 6000.01, "
+        + "which is above the 6000.00 remaining before that period's charge"
+    )
+    expect read_file("c/closed.json") == saved
+  })
+}
+
+test "a final value that's raised to the value remaining adds no line" with scenarios {
+  with_adopted_client(() => {
+    write_file("c/events.csv", "{no_events}van,2020-06-01,revised_final_value,6000,,\n")
+    first_year = "van FY2019 closed 0.00 10000.00 4000.00 0.00 0.00 0.00 6000.00"
+    expect report("schedule c --asset van") == [first_year]
+    _ = output("close c --through 2021-12-31 --accept")
+    expect report("schedule c --asset van") == [first_year]
+    expect report("adjustments c").is_empty()
+  })
+}
+
 // The simulated clock starts on 2027-03-01, just after 09:00 UTC.
 test "a period can be closed on its last day, and not the day before" with scenarios {
   with_client(() => {

@@ -34,7 +34,7 @@ data EventRow {
 }
 
 type Method = equal | declining
-type EventKind = improvement | revised_life | disposal
+type EventKind = improvement | revised_life | revised_final_value | disposal
 
 AssetRow is csv.Csv
 EventRow is csv.Csv
@@ -69,11 +69,18 @@ pub fn parse(assets_csv: Str, events_csv: Str, calendar: Calendar) -> Register {
       edit listing = listings.get(row.asset)
         else fail BadLine { line, problem: "{row.asset} isn't in assets.csv" }
       listing.add_event(row, calendar, line)
-      add_to_total(edit total_cost, row.amount else 0, "cost is", line)
+      if row.event is :improvement {
+        add_to_total(edit total_cost, row.amount else 0, "cost is", line)
+      }
+
       add_to_total(edit total_proceeds, row.proceeds else 0, "proceeds are", line)
     }
 
-    for id, listing in listings { register[id] = listing.finish(id) }
+    for id, listing in listings {
+      asset = listing.finish(id)
+      listing.check_final_values(id, asset, calendar)
+      register[id] = asset
+    }
   })
 
   register
@@ -104,6 +111,24 @@ fn Listing.finish(self, id: Str) -> Asset {
   }
 
   Asset { ..@asset, events }
+}
+
+// Only the schedule can tell whether a revised final value is too high. The line to blame is the
+// revision that's in force, which is its period's last.
+fn Listing.check_final_values(self, id: Str, asset: Asset, calendar: Calendar) {
+  revisions = @events.filter(dated => dated.event.change is :revised_final_value(_))
+  if revisions.is_empty() { return }
+
+  _ = depreciation.try_calculate(asset, calendar.pattern.months) catch refused {
+    in_period = revisions.filter(dated => dated.event.period == refused.period)
+    blamed =
+      in_period.max_by(dated => (dated.date, dated.line)) else panic("only a revision is refused")
+    fail BadLine {
+      line: blamed.line,
+      problem: "the final value of {id} would be {refused.final_value}, "
+        + "which is above the {refused.remaining} remaining before that period's charge",
+    }
+  }
 }
 
 fn AssetRow.to_asset(self, calendar: Calendar, line: Int) -> Asset {
@@ -144,6 +169,7 @@ fn EventRow.to_change(self, line: Int) -> Change {
   match (@event, @amount, @life_months, @share) {
     (:improvement, some(amount), none, none) => :improvement(amount)
     (:revised_life, none, some(months), none) => :revised_life(months)
+    (:revised_final_value, some(amount), none, none) => :revised_final_value(amount)
     (:disposal, none, none, some(text)) => {
       share = parse_share(text) else fail BadLine {
         line,
@@ -157,9 +183,10 @@ fn EventRow.to_change(self, line: Int) -> Change {
 }
 
 table EventKind.column(self) -> Str {
-  :improvement  => "amount"
-  :revised_life => "life_months"
-  :disposal     => "share"
+  :improvement         => "amount"
+  :revised_life        => "life_months"
+  :revised_final_value => "amount"
+  :disposal            => "share"
 }
 
 // The sign is required, since 0.25 could mean 25% or a quarter of one.

@@ -161,7 +161,7 @@ test "a disposal's proceeds are zero or more, and blank means zero" {
 }
 
 test "proceeds on another event are refused" {
-  event = "van,2021-01-01,{each("improvement,1,,", "revised_life,,72,")},{each("0", "5")}"
+  event = "van,2021-01-01,{each("improvement,1,,", "revised_life,,72,", "revised_final_value,1,,")},{each("0", "5")}"
   expect problem_with(van_row, event, with_proceeds)
     == "events.csv: line 2: only a disposal has proceeds"
 }
@@ -173,9 +173,50 @@ test "the total proceeds have to fit, apart from the total cost" {
     == "events.csv: line 3: the total proceeds are above 9999999999999.99"
 }
 
+const revised = "van,2021-06-01,revised_final_value"
+
+test "a revised final value needs an amount of zero or more, and no other value" {
+  van = parse(asset_columns + van_row, "{event_columns}{revised},0,,\n{half_sold}", yearly)["van"]
+  expect van.events[1] == Event { period: 2021, change: :revised_final_value(0) }
+  expect problem_with(van_row, "{revised},{each(",,", ",72,", "1,72,", "1,,50%")}")
+    == "events.csv: line 2: revised_final_value needs amount, and no other value"
+  expect problem_with(van_row, "{revised},{each("-0.01", "1.001")},,")
+    .starts_with("events.csv: line 2: amount")
+}
+
+test "a final value isn't revised before an asset is in service, or once it's gone" {
+  expect problem_with(van_row, "van,2020-02-29,revised_final_value,1,,")
+    .ends_with("until 2020-03-01")
+  expect problem_with(van_row, "{revised},0,,\nvan,2021-06-01,disposal,,,100%")
+    == "events.csv: line 2: all of van has been disposed of"
+}
+
+test "a revised final value doesn't count toward the total cost" {
+  expect problem_with("van,2021-01-01,{max_amount},0,12,equal,", "{revised},{max_amount},,")
+    == "none"
+}
+
+test "a final value above the value remaining is refused, on the line that's in force" {
+  expect problem_with(van_row, "{revised},750,,") == "none"
+  expect problem_with(van_row, "{revised},750.01,,\nvan,2021-12-31,improvement,0.01,,") == "none"
+
+  events = """
+    van,2022-01-01,revised_final_value,0,,
+    {revised},900,,
+    {revised},750.01,,
+    van,2021-01-01,revised_final_value,800,,
+    """
+  expect problem_with(van_row, events)
+    == "events.csv: line 4: the final value of van would be 750.01, "
+      + "which is above the 750.00 remaining before that period's charge"
+}
+
 test "whatever is accepted of a damaged register can be calculated" (position: u16, byte: Ascii) {
-  var both =
-    concat([van_row, "|van,2021-01-01,disposal,,,1 of 3\nvan,2022-01-01,revised_life,,72,"])
+  var both = concat([
+    van_row,
+    "|van,2021-01-01,disposal,,,1 of 3\nvan,2022-01-01,revised_life,,72,",
+    "\nvan,2022-01-01,revised_final_value,375,,",
+  ])
   both[Int(position) % both.size] = byte
   (assets, events) = (both.utf8() else panic("it's ASCII")).cut('|')
   register = parse(asset_columns + assets, event_columns + (events else ""), yearly) catch _ {
