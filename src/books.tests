@@ -122,3 +122,30 @@ test "closed rows outlast any rewriting of the register" (
     closed = rows.filter(row => row.period <= books.closed_through)
   }
 }
+
+test "revised final values change no earlier figure, no cost held and nothing that's adopted" (
+  sample: Sample,
+  pattern: Pattern,
+  adopted: Offset,
+  from: Offset,
+) {
+  revised = sample.asset(pattern)
+  start = revised.first_period + from
+  unrevised = Asset {
+    ..revised,
+    events: revised.events.filter(
+      event => event.period < start or event.change is not :revised_final_value(_)
+    ),
+  }
+
+  books = Books.adopt(only(unrevised), calendar_of(pattern), 2019 + adopted)
+  expect Books.adopt(only(revised), calendar_of(pattern), 2019 + adopted) == books
+
+  (was, now) = (books.ledger("lathe", unrevised), books.ledger("lathe", revised))
+  expect now.rows.filter(row => row.period < start) == was.rows.filter(row => row.period < start)
+  for period in 2019..2120 {
+    expect now.position(period).cost_held() == was.position(period).cost_held()
+    expect now.adjustment(period).rounding == was.adjustment(period).rounding
+    if period <= start { expect now.adjustment(period) == was.adjustment(period) }
+  }
+}

@@ -12,6 +12,8 @@ awk 'BEGIN {
     printf "A%d,%d-%02d-15,%d.%02d,%d,%d,%s,C%d\n", n, year, n % 12 + 1, 500 + n * 37, n % 100, n % 400,
       12 + n % 229, (n % 2 ? "equal," : "declining,27.5%"), n % 50 > "client/assets.csv"
     printf "A%d,%d-03-01,improvement,%d.07,,,\n", n, year + 1, n > "client/events.csv"
+    printf "A%d,%d-03-01,revised_final_value,%d,,,\n", n, year + 1, n % 400 + n / 2 > "client/events.csv"
+    printf "A%d,%d-12-31,revised_final_value,%d,,,\n", n, year + 2, n % 400 / 2 > "client/events.csv"
     printf "A%d,%d-06-01,revised_life,,%d,,\n", n, year + 2, 30 + n % 211 > "client/events.csv"
     printf "A%d,%d-09-01,disposal,,,1 of %d,%d\n", n, year + 3, 1 + n % 7, n > "client/events.csv"
   }
@@ -35,7 +37,7 @@ closed_lines 2015-12-31 | cmp - adopted
   cost += $5
 } END { printf "%.0f\n", cost }' > printed_cost
 tr -d . < client/assets.csv | awk -F, 'NR > 1 { cost += $3 } END { printf "%.0f\n", cost }' > bought
-tr -d . < client/events.csv | awk -F, 'NR > 1 { cost += $4 } END { printf "%.0f\n", cost }' > improved
+tr -d . < client/events.csv | awk -F, '$3 == "improvement" { cost += $4 } END { printf "%.0f\n", cost }' > improved
 test "$(cat printed_cost)" = "$(($(cat bought) + $(cat improved)))"
 
 # Moving classes and correcting proceeds leaves the closed journals and balances alone.
