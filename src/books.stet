@@ -1,7 +1,7 @@
 // The record of a client's closed periods. Closed figures are read from here and never worked out
 // again, so nothing that's entered later can reach them.
 import json { Json }
-import ./depreciation { Asset, final_value, has_no_disposal }
+import ./depreciation { Asset, final_value, keep_final_value }
 import ./history { Adjustment, History, as_known, holding_due, open_periods_agree, shows, tracks }
 import ./holdings { dropped_marks_are_ignored, marked, totals, value_is_within_cost }
 import ./ledger { Ledger }
@@ -149,8 +149,8 @@ pub fn Books.schedule(self, id: Str, asset: Asset) -> List<Row> {
   claim if @adjustment(id, asset) returns proposed { shows(result, proposed, @closed_through) }
 
   // An asset that's been bought and kept whole is never written below the final value that's stated
-  // for it, even by an adjustment.
-  claim if has_no_disposal(asset.events) {
+  // for it, even by an adjustment, unless that value is revised.
+  claim if keep_final_value(asset.events) {
     every row in result {
       if row.period > @closed_through and row.period >= asset.first_period {
         row.balance.remaining >= asset.final_value
@@ -158,7 +158,7 @@ pub fn Books.schedule(self, id: Str, asset: Asset) -> List<Row> {
     }
   }
 
-  // After a partial disposal, the limit is the share of that value that's still held.
+  // A revision replaces that limit, and after a partial disposal it's the share that's still held.
   claim every period: Int {
     if period > @closed_through and period >= asset.first_period {
       standing(result, period).remaining.units

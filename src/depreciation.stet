@@ -59,8 +59,10 @@ type Progress {
   rows: List<Row> = [],
 }
 
-pub spec fn has_no_disposal(events: [Event]) -> Bool {
-  every event in events { event.change is not :disposal(_, _) }
+pub spec fn keep_final_value(events: [Event]) -> Bool {
+  every event in events {
+    event.change is not :disposal(_, _) | :revised_final_value(_)
+  }
 }
 
 // The stated cost and each improvement up to a period, in cents.
@@ -74,22 +76,31 @@ pub spec fn total_cost(stated: Int, events: [Event], period: Int) -> Int {
   }
 }
 
-// The stated final value less the share of each disposal up to a period, to the nearest cent.
+// The final value that was last stated or revised up to a period, less the share of each disposal
+// since then, to the nearest cent.
 pub spec fn final_value(stated: Int, events: [Event], period: Int) -> Int {
-  claim if has_no_disposal(events) { result == stated }
+  claim if keep_final_value(events) { result == stated }
 
   last = events.last() else return stated
   before = final_value(stated, events[..events.size - 1], period)
-  if last.period <= period and last.change is :disposal(share, _) {
-    share.exactly_leaves(before)
-  } else {
-    before
+  if last.period > period { return before }
+
+  match last.change {
+    :improvement(_) | :revised_life(_) => before
+    :revised_final_value(amount) => amount.units
+    :disposal(share, _) => share.exactly_leaves(before)
   }
 }
 
 pub spec fn agrees(balance: Balance, asset: Asset, events: [Event], period: Int) -> Bool {
   balance.cost.units == total_cost(asset.cost.units, events, period)
     and balance.final_value.units == final_value(asset.final_value.units, events, period)
+}
+
+// A revision that moves nothing has no row, so a later period goes by the value remaining.
+pub spec fn suits(balance: Balance, asset: Asset, events: [Event], period: Int) -> Bool {
+  balance.cost.units == total_cost(asset.cost.units, events, period)
+    and balance.remaining.units >= final_value(asset.final_value.units, events, period)
 }
 
 // The value that's still held, and the value that's been disposed of, in cents.
@@ -155,10 +166,14 @@ spec fn Progress.agrees(self, asset: Asset, events: [Event]) -> Bool {
     and ascends(@rows)
     and (@rows.first()?.period else @period) == asset.first_period
     and every period in asset.first_period..@period {
-      agrees(standing(@rows, period), asset, events, period)
+      suits(standing(@rows, period), asset, events, period)
     }
     and every period: Int {
-      if period >= @period { agrees(@balance, asset, events, period) }
+      if period >= @period {
+        @balance.cost.units == total_cost(asset.cost.units, events, period)
+          and (@revision else @balance.final_value).units
+            == final_value(asset.final_value.units, events, period)
+      }
     }
 }
 
@@ -177,7 +192,7 @@ pub fn try_calculate(asset: Asset, period_months: PeriodMonths) -> List<Row> {
   // That holds in the periods with no row too, so no event is passed over.
   claim every period: Int {
     if succeeds and period >= asset.first_period {
-      agrees(standing(result, period), asset, asset.events, period)
+      suits(standing(result, period), asset, asset.events, period)
     }
   }
 
@@ -199,7 +214,9 @@ pub fn try_calculate(asset: Asset, period_months: PeriodMonths) -> List<Row> {
 
   // Nothing is left uncharged at the end.
   claim if succeeds {
-    result.last() is some(row) and row.balance.remaining == row.balance.final_value
+    result.last() is some(row)
+      and row.balance.remaining.units
+        == final_value(asset.final_value.units, asset.events, Int.max_value())
   }
 
   balance = Balance.bought(asset.cost, asset.final_value)
@@ -253,7 +270,11 @@ fn Progress.apply(edit self, change: Change) {
 fn Progress.finish_period(edit self, declining_rate: Rate?, period_months: PeriodMonths) {
   proved require every row in @rows { row.period < @period }
   claim every period: Int {
-    standing(@rows, period) == if period < @period { standing(old @rows, period) } else { @balance }
+    if period < @period {
+      standing(@rows, period) == standing(old @rows, period)
+    } else if succeeds {
+      standing(@rows, period).shows_as(@balance)
+    }
   }
 
   @settle_revision()

@@ -1,6 +1,6 @@
 // What the journal has to know about an asset besides its schedule. It's kept apart from the
 // schedule's rows, since it can change when no value moves, as when a worn-out asset is sold.
-import ./depreciation { Asset, Event, after_events, agrees, default_class, moves_by, total_cost }
+import ./depreciation { Asset, Event, after_events, default_class, moves_by, suits, total_cost }
 import ./legacy { PeriodId }
 import ./money { Amount }
 import ./schedule { Row, standing }
@@ -166,7 +166,7 @@ pub proof fn earlier_marks_are_summed_up(marks: [Mark], through: Int, period: In
 pub proof fn value_is_within_cost(asset: Asset, rows: [Row], period: Int) {
   require every at: Int {
     if at >= asset.first_period {
-      agrees(standing(rows, at), asset, asset.events, at)
+      suits(standing(rows, at), asset, asset.events, at)
         and moves_by(standing(rows, at - 1), standing(rows, at), asset, asset.events, at)
     }
   }
