@@ -3,6 +3,9 @@
 import ./balance { Balance, Share }
 import ./legacy { LifeMonths, PeriodId }
 import ./money { Amount, Rate }
+import ./plan {
+  Plan, declining_part, equal_total, finished_plan_stands, later_events_wait, planned,
+}
 import ./schedule { Row, ascends, standing }
 
 pub type PeriodMonths = Int where 1 <= it <= 12
@@ -177,6 +180,31 @@ spec fn Progress.agrees(self, asset: Asset, events: [Event]) -> Bool {
     }
 }
 
+spec fn Progress.plan(self) -> Plan {
+  plan = Plan {
+    cost: @balance.cost.units,
+    disposed: @balance.disposed.units,
+    remaining: @balance.remaining.units,
+    final_value: (@revision else @balance.final_value).units,
+    age: @age,
+    life_months: @life_months,
+    spread: @spread.amount.units,
+    from_age: @spread.from_age,
+  }
+
+  if @revision is none { plan } else { plan.respread() }
+}
+
+// The finished periods went as planned, and the present one has had this many of the events.
+spec fn Progress.is_on_plan(self, asset: Asset, months: Int, count: Int) -> Bool {
+  0 <= count <= asset.events.size
+    and @spread.from_age <= @age
+    and @plan() == planned(asset, months, @period - 1).after_all(asset.events[..count], @period)
+    and every period in asset.first_period..@period {
+      planned(asset, months, period).gives(standing(@rows, period))
+    }
+}
+
 pub fn calculate(asset: Asset, period_months: PeriodMonths) -> List<Row> {
   try_calculate(asset, period_months) catch _ {
     panic("the register refuses a final value that's too high")
@@ -193,6 +221,13 @@ pub fn try_calculate(asset: Asset, period_months: PeriodMonths) -> List<Row> {
   claim every period: Int {
     if succeeds and period >= asset.first_period {
       suits(standing(result, period), asset, asset.events, period)
+    }
+  }
+
+  // Each charge is the one that the asset's method gives, after that period's events.
+  claim every period: Int {
+    if succeeds and period >= asset.first_period {
+      planned(asset, period_months, period).gives(standing(result, period))
     }
   }
 
@@ -230,11 +265,19 @@ pub fn try_calculate(asset: Asset, period_months: PeriodMonths) -> List<Row> {
   for at, event in asset.events {
     invariant progress.agrees(asset, asset.events[..at])
     invariant progress.has_moved_by(asset, asset.events[..at])
+    invariant progress.is_on_plan(asset, period_months, at)
 
     while progress.period < event.period {
       invariant progress.agrees(asset, asset.events[..at]) and progress.period <= event.period
       invariant progress.has_moved_by(asset, asset.events[..at])
+      invariant progress.is_on_plan(asset, period_months, at)
 
+      proof later_events_wait(
+        planned(asset, period_months, progress.period - 1),
+        asset.events,
+        at,
+        progress.period,
+      )
       progress.finish_period(asset.declining_rate, period_months)
       progress.period += 1
     }
@@ -245,15 +288,29 @@ pub fn try_calculate(asset: Asset, period_months: PeriodMonths) -> List<Row> {
   loop {
     invariant progress.agrees(asset, asset.events)
     invariant progress.has_moved_by(asset, asset.events)
+    invariant progress.is_on_plan(asset, period_months, asset.events.size)
 
     progress.finish_period(asset.declining_rate, period_months)
-    if progress.balance.chargeable() == 0 { return take progress.rows }
+    if progress.balance.chargeable() == 0 {
+      prove every period: Int {
+        if period >= progress.period {
+          planned(asset, period_months, period).gives(progress.balance)
+        }
+      } by {
+        finished_plan_stands(asset, period_months, progress.period, period)
+      }
+
+      return take progress.rows
+    }
+
     progress.period += 1
   }
 }
 
 // Earlier charges stand, and what's left to charge is spread over the life that's left.
 fn Progress.apply(edit self, change: Change) {
+  claim @plan() == (old self).plan().after(change)
+
   match change {
     :improvement(amount) => @balance.improve(amount)
     :revised_life(months) => @life_months = months
@@ -269,6 +326,11 @@ fn Progress.apply(edit self, change: Change) {
 
 fn Progress.finish_period(edit self, declining_rate: Rate?, period_months: PeriodMonths) {
   proved require every row in @rows { row.period < @period }
+  proved require @spread.from_age <= @age
+  claim if succeeds {
+    @revision is none and @plan() == (old self).plan().after_charge(declining_rate, period_months)
+  }
+
   claim every period: Int {
     if period < @period {
       standing(@rows, period) == standing(old @rows, period)
@@ -300,6 +362,11 @@ fn Progress.settle_revision(edit self) {
 
 // What it takes to bring the spread up to date.
 fn Progress.equal_charge(self) -> Amount {
+  proved require @spread.from_age <= @age
+  claim result.units
+    == equal_total(@spread.amount.units, @age - @spread.from_age, @life_months - @spread.from_age)
+      - (@spread.amount.units - @balance.chargeable().units)
+
   if @age >= @life_months { return @balance.chargeable() }
 
   due = @spread.amount.mul_div(@age - @spread.from_age, @life_months - @spread.from_age, :half_up)
@@ -312,6 +379,11 @@ fn Progress.restart_spread(edit self) {
 }
 
 fn declining_charge(balance: Balance, yearly_rate: Rate?, period_months: PeriodMonths) -> Amount {
+  claim result.units == min(
+    declining_part(balance.remaining.units, yearly_rate, period_months),
+    balance.chargeable().units,
+  )
+
   rate = yearly_rate else return 0
   whole = 12 * Rate(100).units
   part = min(rate.units * period_months, whole)
