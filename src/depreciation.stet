@@ -231,6 +231,10 @@ pub fn try_calculate(asset: Asset, period_months: PeriodMonths) -> List<Row> {
     }
   }
 
+  claim every period: Int {
+    if succeeds and period < asset.first_period { standing(result, period) == Balance.zero() }
+  }
+
   // Value is disposed of only by a disposal, and by its share.
   claim every period: Int {
     if succeeds and period >= asset.first_period {

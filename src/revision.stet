@@ -1,0 +1,111 @@
+// Proves what a revised final value leaves alone, by comparing an asset with and without one.
+import ./books { Books }
+import ./depreciation { Asset, Event, PeriodMonths, calculate }
+import ./holdings { totals }
+import ./legacy { PeriodId }
+import ./plan { Plan, planned }
+import ./schedule { standing }
+
+// The two lists are the same, except that `revised` has a revised final value at `at`.
+spec fn adds_revision(revised: [Event], events: [Event], at: Int) -> Bool {
+  0 <= at < revised.size
+    and revised[at].change is :revised_final_value(_)
+    and events == revised[..at] + revised[at + 1..]
+}
+
+spec fn revises(revised: Asset, asset: Asset, at: Int) -> Bool {
+  adds_revision(revised.events, asset.events, at)
+    and revised.first_period == asset.first_period
+    and revised.cost == asset.cost
+    and revised.final_value == asset.final_value
+    and revised.life_months == asset.life_months
+    and revised.declining_rate == asset.declining_rate
+    and revised.class == asset.class
+}
+
+// A revised final value changes no figure in a period before its own.
+pub proof fn earlier_periods_stand(
+  books: Books,
+  id: Text,
+  asset: Asset,
+  revised: Asset,
+  at: Int,
+  period: PeriodId,
+) {
+  require revises(revised, asset, at), period < revised.events[at].period
+  claim if books.ledger(id, asset) returns was and books.ledger(id, revised) returns now {
+    now.at(period).balance.shows_as(was.at(period).balance)
+      and now.at(period).holding == was.at(period).holding
+      and now.adjustment(period) == was.adjustment(period)
+  }
+
+  totals_stand(asset.cost.units, asset.events, revised.events, at, period)
+  totals_stand(asset.cost.units, asset.events, revised.events, at, period - 1)
+  charges_stand(asset, revised, at, books.calendar.pattern.months, period)
+  charges_stand(asset, revised, at, books.calendar.pattern.months, period - 1)
+}
+
+// It never changes an asset's cost held.
+pub proof fn cost_held_stands(
+  books: Books,
+  id: Text,
+  asset: Asset,
+  revised: Asset,
+  at: Int,
+  period: PeriodId,
+) {
+  require revises(revised, asset, at)
+  claim if books.ledger(id, asset) returns was and books.ledger(id, revised) returns now {
+    now.at(period).cost_held() == was.at(period).cost_held()
+  }
+
+  totals_stand(asset.cost.units, asset.events, revised.events, at, period)
+  cost_stands(asset, revised, at, books.calendar.pattern.months, period)
+}
+
+proof fn cost_stands(asset: Asset, revised: Asset, at: Int, months: PeriodMonths, period: Int) {
+  require revises(revised, asset, at)
+  claim if calculate(asset, months) returns was and calculate(revised, months) returns now {
+    standing(now, period).cost == standing(was, period).cost
+  }
+
+  totals_stand(asset.cost.units, asset.events, revised.events, at, period)
+}
+
+proof fn charges_stand(asset: Asset, revised: Asset, at: Int, months: PeriodMonths, period: Int) {
+  require revises(revised, asset, at), period < revised.events[at].period
+  claim if calculate(asset, months) returns was and calculate(revised, months) returns now {
+    standing(now, period).shows_as(standing(was, period))
+  }
+
+  plan_stands(asset, revised, at, months, period)
+}
+
+proof fn plan_stands(asset: Asset, revised: Asset, at: Int, months: Int, period: Int) {
+  require revises(revised, asset, at), period < revised.events[at].period
+  decreases period - asset.first_period + 1
+  claim planned(revised, months, period) == planned(asset, months, period)
+
+  if period >= asset.first_period {
+    plan_stands(asset, revised, at, months, period - 1)
+    revision_waits(planned(asset, months, period - 1), asset.events, revised.events, at, period)
+  }
+}
+
+proof fn revision_waits(plan: Plan, events: [Event], revised: [Event], at: Int, period: Int) {
+  require adds_revision(revised, events, at), period < revised[at].period
+  claim plan.after_all(revised, period) == plan.after_all(events, period)
+
+  if at < events.size {
+    revision_waits(plan, events[..events.size - 1], revised[..revised.size - 1], at, period)
+  }
+}
+
+proof fn totals_stand(stated: Int, events: [Event], revised: [Event], at: Int, period: Int) {
+  require adds_revision(revised, events, at)
+  claim totals(stated, revised, period) == totals(stated, events, period)
+
+  if at < events.size {
+    totals_stand(stated, events[..events.size - 1], revised[..revised.size - 1], at, period)
+  }
+}
