@@ -2,9 +2,9 @@
 
 `handover` takes over a client's depreciation schedules from the firm's old C module, which is in
 legacy/. It keeps that module's accounting periods and closed figures, and works out new charges for
-improvements, revised lifetimes and partial disposals. Where they differ from the closed figures, it
-proposes an adjustment in the first open period. It also prints the journal to post for each period,
-and the balances to check it by.
+improvements, revised lifetimes and final values, and partial disposals. Where they differ from the
+closed figures, it proposes an adjustment in the first open period. It also prints the journal to post
+for each period, and the balances to check it by.
 
 ## Running it
 
@@ -77,6 +77,8 @@ start at its last period and journals after it, so its own periods still have to
 - **events.csv** has `asset`, `date` and `event`, and may be empty. An `improvement` needs an `amount`.
   A `revised_life` needs `life_months`, which is the whole life from the start. A `disposal` needs a
   `share` of what's still held, such as `25%`, `1 of 3` or `100%`, and may have `proceeds`.
+  A `revised_final_value` needs an `amount`, which is the new final value of all that's still held. It
+  changes only the charges from its period on, and is refused if it's above the value remaining then.
 - **closed.json** is written by `adopt` and `close`. It's the only record of the closed figures, so
   back it up, and don't edit it. It has a checksum, and is refused if it has changed. One that an
   earlier version wrote gets its checksum when the next period is closed. An earlier version can't
@@ -120,8 +122,12 @@ have if no period were closed.
   charge isn't negative.
 - In each recalculated period, value is disposed of only by a disposal, which takes its share of the
   value held just then, to the nearest cent. The first open period also has the adjustment's amount.
-- Once an asset is in service, no open period has it below its stated final value, less the share of
-  each disposal so far. Its schedule ends exactly there.
+- Once an asset is in service, no open period has it below its final value, as last stated or revised,
+  less the share of each disposal since. Its schedule ends exactly there.
+- Each recalculated charge is the one that the asset's method gives, to the cent, with what's left to
+  charge spread again over the life that's left after each event.
+- With or without a revised final value, an asset has the same balance, class, cost removed, proceeds
+  and adjustment in each period before the revision's own, and the same cost held in every period.
 
 **The journal and the balances**
 - Every entry's debits equal its credits. Each posting is the net of one class and account, on one
@@ -137,8 +143,11 @@ have if no period were closed.
 
 ## What's tested, or checked as it runs
 
-- The size of each charge is tested against a plain version, and against the old module's, whose
+- The size of each charge is also tested against a plain version, and against the old module's, whose
   running total stays within a cent for each period.
+- A revised final value is checked against the value remaining each time the files are read. That just
+  the ones above it are refused is tested against a plain version. That a client with no such event
+  gets the same figures as before is tested on the earlier examples.
 - Nothing is proved about the C code, which runs in a sandbox. Its periods are tested against a plain
   version, and its charges on examples. Each old schedule is checked against the final value on every
   call, and refused if it goes below.
