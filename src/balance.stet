@@ -34,11 +34,18 @@ pub fn Balance.bought(cost: Amount, final_value: Amount) -> Balance {
 }
 
 // The amounts that a report shows are the same. The final value isn't one of them.
-pub fn Balance.shows_as(self, other: Balance) -> Bool {
+pub spec fn Balance.shows_as(self, other: Balance) -> Bool {
   @cost == other.cost
     and @charged == other.charged
     and @disposed == other.disposed
     and @remaining == other.remaining
+}
+
+// A change of final value alone moves nothing.
+pub fn Balance.has_moved_since(self, earlier: Balance) -> Bool {
+  claim result == not @shows_as(earlier)
+
+  @cost != earlier.cost or @charged != earlier.charged or @disposed != earlier.disposed
 }
 
 // The most that can still be charged.

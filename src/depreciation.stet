@@ -350,7 +350,7 @@ fn Progress.finish_period(edit self, declining_rate: Rate?, period_months: Perio
   @balance.charge(max(equal, declining))
   if declining > equal { @restart_spread() }
 
-  if @rows.last() is some(last) and last.balance.shows_as(@balance) { return }
+  if @rows.last() is some(last) and not @balance.has_moved_since(last.balance) { return }
   @rows.push(Row { period: @period, balance: @balance })
 }
 
