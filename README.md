@@ -89,27 +89,31 @@ headings, which all have to differ. Other columns are ignored. NOTES.md has the 
 
 ## What's proved
 
-These hold for every calculation that finishes. They start from the assets and events as they were
-read, and from the C module's answers. The *recalculated* schedule is the one that an asset would
-have if no period were closed.
+These hold for every calculation that finishes. They start from the C module's answers, and from each
+asset's *facts*: its line in assets.csv and its events. Reading the facts, and putting the events in
+order, are only tested. The *recalculated* schedule is the one that an asset would have if no period
+were closed.
 
 **Closed figures**
 - `adopt` asks the old module about every asset, with its stated facts and any whole disposal. For
   each closed period it saves the cost and just the charge and disposal that the module answered.
 - An asset's schedule has exactly the recorded rows for its closed periods, whatever its facts are
-  now. A client isn't loaded unless assets.csv still lists every asset that has closed figures.
+  now.
+- An asset that's found to have closed figures has to stay in assets.csv, or the command is refused.
+  Telling which assets have them is only tested.
 - `close` changes no closed row, and doesn't change the calendar. For the periods that it closes, it
   records exactly the rows that the schedule had just before, on the same facts.
-- Both close through the period that the old module says ends on the day that was asked for. `close`
+- `adopt` and `close` stop at the period that ends on `--through`, by the old module's calendar. `close`
   finds that there's nothing to do only if that period is closed already.
 
 **Adjustments**
 - An adjustment is the whole difference between the closed balance and the recalculated one, at the
   end of the closed periods. The list of adjustments has each one once, and nothing else.
-- It has the whole difference in cost removed and proceeds too, and a change of class just when the
-  closed cost held isn't zero. For an earlier version's books, it has none of those three.
-- Its rounding is the difference in depreciation that `adopt` found on just the facts that the old
-  module knew, until a close books it.
+- It has the whole difference in cost removed and proceeds too, and any change of class unless the
+  closed cost held is zero. Books from before there was a `journal` have none of those three until
+  they've been closed again.
+- Its rounding is the new depreciation less the old, as `adopt` measured it on just the facts that the
+  old module knew. That amount stays the same until a close books it.
 - Every open period, including the first, ends at its recalculated balance. The first has the
   rounding and catch-up that are proposed, and no later one has any.
 - An adjustment is booked only with `--accept`, which accepts whatever is due at that moment. After a
@@ -123,17 +127,19 @@ have if no period were closed.
 - In each recalculated period, value is disposed of only by a disposal, which takes its share of the
   value held just then, to the nearest cent. The first open period also has the adjustment's amount.
 - Once an asset is in service, no open period has it below its final value, as last stated or revised,
-  less the share of each disposal since. Its schedule ends exactly there.
+  less the share of each disposal since. Its schedule ends exactly there. A closed period keeps its
+  figures, so it can be below a final value that was corrected or revised.
 - Each recalculated charge is the one that the asset's method gives, to the cent, with what's left to
   charge spread again over the life that's left after each event.
-- With or without a revised final value, an asset has the same balance, class, cost removed, proceeds
-  and adjustment in each period before the revision's own, and the same cost held in every period.
+- A revised final value changes none of an asset's figures in a period before its own, and never
+  changes its cost held.
 
 **The journal and the balances**
 - Every entry's debits equal its credits. Each posting is the net of one class and account, on one
-  side, and none is left out unless it's zero.
-- Each entry nets to what the table above gives for the assets that it's made from. For each class,
-  their previous balances plus the period's entries give that period's balances, to the cent.
+  side, and none is left out unless it's zero. That none is listed twice is only tested.
+- Each entry has the amounts that the table of entries above gives. For each class, the previous
+  balances plus the period's entries give that period's balances, to the cent. Both hold for the assets
+  that a report takes in. That it takes in all of them is only tested.
 - An asset's entries and balances come from just its class, balance, cost removed, proceeds and
   adjustment. In a closed period those never change, whatever its facts are now and however many more
   periods are closed. `close` records them as they stood just before, on the same facts.
