@@ -78,3 +78,70 @@ In a scratch copy, all 152 claims still proved with both of these slips. The com
 - `Entry.postings` gave every posting twice.
 
 Nor does any claim cover putting a period's events in order of date, with a day's disposals first.
+
+## 2027-01-08, at 3cb8a8e
+
+A second look at the same code, where the review above didn't go. One small bug, in a label. I found no
+wrong amount and no lost data. The bug above is still there, since no code has changed.
+
+The examples use the van above, adopted in the same way unless they say otherwise.
+
+### Bug: a 4-4-5 year that ends in December can be named for the next year
+
+Input: a client whose year ends on the Saturday nearest 31 December, which is the last Saturday on or
+before 3 January.
+
+    adopt CLIENT --periods 4-4-5 --year-end 01-03 --through 2024-12-28
+    schedule CLIENT
+
+- **The right answer:** NOTES.md says "A financial year is named for the year in which it ends". The
+  van's closed years end on 2023-12-30 and 2024-12-28, so they're FY2023 and FY2024.
+- **What it did:** `schedule` and `compare` call them FY2024 and FY2025. So the year from 2023-01-01 to
+  2023-12-30 is FY2024, with no day in 2024. The amounts and the periods' dates are right.
+
+The rule itself needs a word from the owner for this calendar: two of its years end in 2022, on
+1 January and 31 December, and none ends in 2025.
+
+### For the owner to decide
+
+I saw each of these. They follow README.md, NOTES.md or the rules of CSV, but could hurt. The worst is
+first.
+
+1. **Should the wrong closed.json be noticed?** Correct the cost to 12,000, close 2025 with `--accept`,
+   and put back the copy from before. 2025 is open again, with no word that it was ever closed. Correct
+   the cost to 13,000 and close 2026: 2025's depreciation goes from 2,000.00 to 2,250.00, and its cost
+   adjustment from 2,000.00 to 3,000.00. Another client's closed.json is taken too, if its ids are all in
+   assets.csv, and `balances` then prints that client's figures.
+2. **Should a close be harder to get wrong, since it can't be undone?** If `adjustments` shows 100.00
+   of cost, and the cost is then mistyped as 101000, `--accept` books 91,000.00. With monthly periods,
+   `--through 2026-12-31` typed for `2026-01-31` closes twelve of them without asking.
+3. **Is an improvement in the adopted periods already in the ledger?** One of 3,000 on 2024-03-01 is
+   debited to Cost and credited to Purchases in 2025's journal. If the firm put it in Cost when it was
+   paid for, posting that journal counts it twice.
+4. **Should a column of notes be able to hide a typing slip?** With `notes` as the last column, a ditto
+   mark (`"`) in it on two lines in a row makes the second line part of the first one's note. That asset,
+   of 9,000 bought in 2025, was left out, and 2025 closed with no `--accept`. Proceeds typed as `8,000`,
+   with no comma after them for the note, are read as 8.00. A spreadsheet would write neither.
+5. **Will `journal --csv` be imported into a ledger?** A class that's an account code gains an apostrophe,
+   as in `'0150`, `'15-20` and `'1500.10`, and so does the id `007` in `schedule --csv`. That protects
+   them in a spreadsheet, but an import wouldn't match them. README.md doesn't mention it.
+
+README.md's "an earlier version" means one from before `journal`. The version just before revised final
+values reads the closed.json that this one writes, and its books have a journal at once.
+
+### What I tried
+
+- **Upgrades,** on 300 generated clients. Each was adopted by one of three earlier builds (e6b08dd, 0373782
+  and fb8474a), and then corrected and closed five times while moving to later ones. With no revised
+  final value, `schedule` and `compare` gave the earlier build's lines, and `journal` gave fb8474a's.
+- **One answer against another,** on those clients: closing in one step or two, totals by period, year
+  and asset, and each asset's journal against the whole. Closed balances stayed, and journals reconciled.
+- **Cells and options:** about 80 ways to write a share, an amount, a date, a class or a heading, and
+  misspelt forms of `--accept`. A heading that ends in a no-break space or a line break, or is blank, is
+  ignored as `Proceeds` is above.
+- **Files:** 60 closes killed at random (always all or nothing, and the next one worked), and closed.json
+  replaced during 30 closes (the replacement was always the one closed). Also a client inside another,
+  odd folder names, closed standard streams, and a schedule put in place of events.csv (refused).
+- **Size:** 5,000 assets with 21 closed years of months took at most 3 s and 713 MB. 100,000 assets, each
+  in its own class, took at most 11 s and 2.3 GB. 1,000 plots of land with lives of 90,000 months took
+  12 s. 16,384 columns, or a million empty rows, took under a second.
