@@ -762,6 +762,45 @@ test "a final value that's raised to the value remaining adds no line" with scen
   })
 }
 
+const van_assets = """
+  asset,in_service,cost,final_value,life_months,method,rate,class
+  van,2023-01-01,10000,4000,48,equal,,Vehicles
+
+  """
+
+const adopt_van = "adopt c --periods yearly --year-end 12-31 --through 2024-12-31"
+
+// A client with one van, which opens 2025 at 7,000.00.
+fn with_van(scene: fn()) {
+  with_client(() => {
+    write_file("c/assets.csv", van_assets.replace(",class", ", class "))
+    expect output(adopt_van) == "Closed through 2024-12-31 with the old module's figures.\n"
+    scene()
+  })
+}
+
+const van_sold = "{sales}van,2025-03-01,disposal,100%,8000\n"
+
+test "a sale isn't closed without the proceeds that are under `Proceeds`" with scenarios {
+  with_van(() => {
+    saved = read_file("c/closed.json")
+    write_file("c/events.csv", van_sold.replace("proceeds", "Proceeds"))
+    expect run_command("close c --through 2025-12-31") == refused(
+      "events.csv: line 1: heading 5 should be proceeds, with no capitals or white space"
+    )
+    expect read_file("c/closed.json") == saved
+  })
+}
+
+test "a client isn't adopted without the classes that are under `Class`" with scenarios {
+  with_client(() => {
+    write_file("c/assets.csv", van_assets.replace("class", "Class"))
+    expect run_command(adopt_van)
+      == refused("assets.csv: line 1: heading 8 should be class, with no capitals or white space")
+    expect read_file("c/closed.json") is none
+  })
+}
+
 // The simulated clock starts on 2027-03-01, just after 09:00 UTC.
 test "a period can be closed on its last day, and not the day before" with scenarios {
   with_client(() => {
