@@ -96,6 +96,107 @@ test "events.csv may be empty, and assets.csv may have just its headings" {
   expect parse(asset_columns, events, yearly).size == 0
 }
 
+// Two files that use every column, so that losing any of them shows.
+const full_assets = """
+  asset,in_service,cost,final_value,life_months,method,rate,class
+  van,2020-03-01,1000,100,60,declining,25%,Vehicles
+  """
+
+const full_events = """
+  asset,date,event,amount,life_months,share,proceeds
+  van,2021-01-01,improvement,50,,,
+  van,2021-01-01,revised_life,,72,,
+  van,2021-01-01,disposal,,,1 of 3,200
+  """
+
+table Padding     | text: Str  | is_allowed: Bool {
+  space           | " "        | true
+  tab             | "\t"       | true
+  line_feed       | "\n"       | false
+  carriage_return | "\r"       | false
+  vertical_tab    | "\u{b}"    | false
+  form_feed       | "\u{c}"    | false
+  next_line       | "\u{85}"   | false
+  no_break        | "\u{a0}"   | false
+  line_separator  | "\u{2028}" | false
+  narrow_no_break | "\u{202f}" | false
+  ideographic     | "\u{3000}" | false
+}
+
+// A way to type a heading. Each bit of `capitals` is for one letter.
+data Typing { capitals: u16?, before: Padding?, after: List<Padding> }
+
+fn Typing.of(self, column: Str) -> Text {
+  var typed = "{@before?.text else ""}"
+  for at in 0..column.size {
+    letter = column[at..at + 1]
+    typed.add(if (((@capitals else 0) >> at) & 1) == 1 { letter.upper_ascii() } else { letter })
+  }
+
+  for padding in @after { typed.add(padding.text) }
+  typed
+}
+
+fn Typing.is_allowed(self, column: Str) -> Bool {
+  @of(column).contains(column)
+    and (@before?.is_allowed else true)
+    and @after.all(padding => padding.is_allowed)
+}
+
+fn csv_text(rows: [List<Text>]) -> Text {
+  var writer = csv.Writer.for_programs(',')
+  for row in rows { writer.write_row(row) }
+  writer.take_text()
+}
+
+// Reads one file from these rows, and the other as it is above.
+fn parse_rows(file: Str, rows: [List<Text>]) -> Register {
+  if file == "assets.csv" {
+    parse(csv_text(rows), full_events, yearly)
+  } else {
+    parse(full_assets, csv_text(rows), yearly)
+  }
+}
+
+test "however a column's heading is typed, the column is read or the heading is refused" (
+  typing: Typing,
+  has_right_heading_too: Bool,
+  has_rows: Bool,
+) {
+  for (file, text) in [("assets.csv", full_assets), ("events.csv", full_events)] {
+    for at, column in csv.rows(text, ',')[0] {
+      var rows = csv.rows(text, ',')
+      rows[0][at] = typing.of(column)
+      if typing.is_allowed(column) {
+        expect parse_rows(file, rows) == parse(full_assets, full_events, yearly)
+        continue
+      }
+
+      if has_right_heading_too {
+        for line, row in csv.rows(text, ',') { rows[line].push(row[at]) }
+      }
+
+      if not has_rows { rows.truncate(1) }
+      expect parse_rows(file, rows) fails BadRegister {
+        file,
+        problem: "line 1: heading {at + 1} should be {column}, with no capitals or white space",
+      }
+    }
+  }
+}
+
+test "any other heading is ignored, even a misspelt one or the other file's" {
+  (file, text, others) =
+    each(("assets.csv", full_assets, "Proceeds"), ("events.csv", full_events, "Class"))
+  heading = each(others, "", " ", "\u{a0}", "Notes", "Proceed", "classes", "life months")
+  var rows = csv.rows(text, ',')
+  for line in 0..rows.size {
+    rows[line].push(if line == 0 { heading } else { "1" })
+  }
+
+  expect parse_rows(file, rows) == parse(full_assets, full_events, yearly)
+}
+
 test "a bad asset is refused with its line" {
   expect problem_with("{van_row}\n{van_row}") == "assets.csv: line 3: van is listed twice"
   expect problem_with(",2020-01-01,1,0,12,equal,") == "assets.csv: line 2: the asset has no id"
