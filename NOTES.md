@@ -49,6 +49,8 @@
   nearest cent, with halves up.
 - Proceeds on any event but a disposal are refused, even 0. Classes match exactly, once the spaces
   around the cell are dropped, and sort by character code.
+- The white space that gets a heading refused is what Unicode calls white space. A zero-width space
+  isn't, so a heading with one counts as misspelt.
 - Closing fixes each period's classes, cost removed and proceeds. A later difference in either amount,
   at the end of the closed periods, is an adjustment. So is a change of class, if the asset's closed
   cost held isn't zero. None of those adds a line to `schedule` or `compare`.

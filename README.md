@@ -85,7 +85,10 @@ start at its last period and journals after it, so its own periods still have to
   read one that this version wrote.
 
 The CSV files are UTF-8, with dates as 2026-01-31 and amounts as 1234.50. The first line has the
-headings, which all have to differ. Other columns are ignored. NOTES.md has the accounting conventions.
+headings, which all have to differ, and may have plain spaces and tabs around them. A heading is refused
+if it differs from one of that file's columns only by capitals, or by other white space around it, such
+as a no-break space or a line break. Any other column is ignored without a word, even if its heading is
+blank or misspelt: under `proceed`, a sale has no proceeds. NOTES.md has the accounting conventions.
 
 ## What's proved
 

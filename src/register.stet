@@ -2,6 +2,7 @@
 // here.
 import csv
 import time
+import unicode
 import ./balance { Share }
 import ./depreciation { Asset, Change, Event, default_class }
 import ./legacy { Calendar, Legacy, LifeMonths, PeriodId }
@@ -230,9 +231,11 @@ fn read_rows<T: csv.Csv + Owned>(
 ) -> List<(Int, T)> {
   options = csv.RecordOptions { allow_missing: optional_columns, trim_cells: true }
   var reader = csv.named_reader(text, ','), rows = List<(Int, T)>()
+  columns = csv.column_names<T>()
+  check_headings(reader.names, columns, reader.line)
 
   // Decoding checks the headings too, but a file's only line would never be decoded.
-  missing = csv.column_names<T>().filter(
+  missing = columns.filter(
     column => not optional_columns.has(column)
       and not reader.names.any(name => name.trim() == column)
   )
@@ -246,6 +249,23 @@ fn read_rows<T: csv.Csv + Owned>(
   }
 
   rows
+}
+
+const space_or_tab = ascii_set(" \t")
+
+// Decoding drops only the spaces and tabs around a heading, and ignores one that it doesn't know.
+// So a heading that's nearly a column's would lose that column without a word.
+fn check_headings(headings: [Text], columns: [Text], line: Int) {
+  for at, heading in headings {
+    meant = columns.first_where(column => unicode.equals_no_case(unicode.trim(heading), column))
+      else continue
+    if heading.trim_chars(space_or_tab) != meant {
+      fail BadLine {
+        line,
+        problem: "heading {at + 1} should be {meant}, with no capitals or white space",
+      }
+    }
+  }
 }
 
 fn in_file(file: Str, work: fn() fails BadLine | csv.ParseError | csv.RecordError) {
