@@ -801,6 +801,32 @@ test "a client isn't adopted without the classes that are under `Class`" with sc
   })
 }
 
+fn still_open(last_day: Str) -> Text {
+  "handover: the period ending {last_day} is still open, so this journal may change: "
+    + "close before posting\n"
+}
+
+const journal_2025 = "journal c --from 2025-01-01 --through 2025-12-31"
+
+test "a journal has a warning until its period is closed" with scenarios {
+  with_van(() => {
+    write_file("c/events.csv", van_sold)
+    stdout = """
+      Period      Entry      Class     Account                       Debit     Credit
+      2025-12-31  disposals  Vehicles  Cost                           0.00  10,000.00
+      2025-12-31  disposals  Vehicles  Accumulated depreciation   3,000.00       0.00
+      2025-12-31  disposals  Vehicles  Proceeds                   8,000.00       0.00
+      2025-12-31  disposals  Vehicles  Gain or loss                   0.00   1,000.00
+      Total                                                      11,000.00  11,000.00
+
+      """
+    expect run_command(journal_2025) == CommandResult { stdout, stderr: still_open("2025-12-31") }
+
+    _ = output("close c --through 2025-12-31")
+    expect run_command(journal_2025) == CommandResult { stdout }
+  })
+}
+
 // The simulated clock starts on 2027-03-01, just after 09:00 UTC.
 test "a period can be closed on its last day, and not the day before" with scenarios {
   with_client(() => {
