@@ -4,6 +4,7 @@ import server/scenarios {
   CommandResult, check_all_or_nothing, check_concurrent, read_file, run_command, start_command,
   wait, write_file,
 }
+import time
 import ./checksum
 
 const assets = """
@@ -824,6 +825,49 @@ test "a journal has a warning until its period is closed" with scenarios {
 
     _ = output("close c --through 2025-12-31")
     expect run_command(journal_2025) == CommandResult { stdout }
+  })
+}
+
+// The van's quarters, from the one that it's adopted through. It has no entries after 2026.
+const quarter_ends: List<Text> = [
+  "2024-12-31", "2025-03-31", "2025-06-30", "2025-09-30", "2025-12-31", "2026-03-31", "2026-06-30",
+  "2026-09-30", "2026-12-31", "2027-03-31", "2027-06-30",
+]
+
+type Quarter = Int where 1 <= it <= 10
+type PastQuarter = Int where 0 <= it <= 8
+type Nudge = Int where -1 <= it <= 1
+
+// The last day of a quarter, or a day beside it.
+data NearEnd { quarter: Quarter, days: Nudge }
+
+fn NearEnd.text(self) -> Text {
+  "{time.Date.read(quarter_ends[@quarter])?.plus_days(@days) else panic("that's a date")}"
+}
+
+test "a journal names its first open period, and one with no warning never changes" (
+  closed: PastQuarter,
+  a: NearEnd,
+  b: NearEnd,
+  as_csv: Bool,
+  is_for_one_asset: Bool,
+) with scenarios {
+  (from, through) = (min(a.text(), b.text()), max(a.text(), b.text()))
+  journal = "journal c --from {from} --through {through}"
+    + (if as_csv { " --csv" } else { "" })
+    + (if is_for_one_asset { " --asset van" } else { "" })
+  first_open = quarter_ends[closed + 1..].first_where(last_day => from <= last_day <= through)
+  with_client(() => {
+    write_file("c/assets.csv", van_assets)
+    _ = output(adopt_van.replace("yearly", "quarterly"))
+    _ = output("close c --through {quarter_ends[closed]}")
+    shown = run_command(journal)
+    expect shown.exit_code == 0
+    expect shown.stderr == if first_open is some(last_day) { still_open(last_day) } else { "" }
+
+    write_file("c/assets.csv", van_assets.replace("10000,4000,48", "12000,1000,60"))
+    _ = output("close c --through 2026-12-31 --accept")
+    if shown.stderr.is_empty() { expect run_command(journal) == shown }
   })
 }
 
