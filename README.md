@@ -63,6 +63,10 @@ netted line for each class and account that doesn't come to zero.
 | `disposals` | Credits Cost with the cost removed, debits Accumulated depreciation with that less the value disposed of, and debits Proceeds. Gain or loss takes the balance. |
 | `depreciation` | Debits Depreciation and credits Accumulated depreciation with the charge. |
 
+Close a period before you post it. Until then its journal can change, and no later one would correct
+what you posted. So if `journal` takes in any open period, even one with no entries, a line on standard
+error names the first. Its output and exit code are the same as without that warning.
+
 The periods that `adopt` closed are already posted, so `journal` refuses them. `balances` shows them.
 
 Both commands refuse books that an earlier version closed, until another period is closed. That close

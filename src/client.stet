@@ -163,6 +163,19 @@ pub fn Client.journal_periods(self, from: time.Date, through: time.Date) -> (Per
   (first, last)
 }
 
+// An open period's journal can still change, and no later one would correct what was posted.
+pub fn Client.open_period_warning(self, first: PeriodId, last: PeriodId) -> Text? {
+  claim if succeeds {
+    (result is none) == every period in first..=last { period <= @books.closed_through }
+  }
+
+  first_open = max(first, @books.closed_through + 1)
+  if first_open > last { return none }
+
+  last_day = Legacy.period(@books.calendar, first_open).last_day
+  "the period ending {last_day} is still open, so this journal may change: close before posting"
+}
+
 // The period that ends on `last_day`, if the books have balances for it.
 pub fn Client.balances_period(self, last_day: time.Date) -> PeriodId {
   start = @ledger_start().balances

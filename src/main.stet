@@ -97,8 +97,8 @@ View is cli.Cli { asset as "--asset ID", grouping as "--by" }
 // Nothing else writes a file.
 claim never uses files except [files.read, client.adopt, client.close]
 
-// Returns what to print.
-fn run(command: Command) -> Text {
+// Returns what to print, and sets any warning that goes with it.
+fn run(command: Command, edit warning: Text?) -> Text {
   match command {
     :adopt(folder, options) => {
       client.adopt(folder.path(), options.calendar(), options.through)
@@ -129,6 +129,7 @@ fn run(command: Command) -> Text {
       loaded = client.load(folder.path())
       (first, last) = loaded.journal_periods(options.from, options.through)
       assets = chosen(loaded.register, options.asset)
+      warning = loaded.open_period_warning(first, last)
       render_with_total(reports.journals(loaded.books, assets, first, last), options.csv)
     }
     :balances(folder, options) => {
@@ -177,7 +178,8 @@ fn report_error(exit_code: u8, message: Str) -> u8 {
 
 fn main() -> u8 {
   command = cli.read<Command>("handover") catch e { return cli.report(e) }
-  output = run(command) catch e {
+  var warning: Text? = none
+  output = run(command, edit warning) catch e {
     return report_error(1, match e {
       Refusal(refusal) => refusal.message
       io.Error(reason) => "{reason.unquoted()}"
@@ -186,6 +188,10 @@ fn main() -> u8 {
     })
   }
 
-  io.write_stdout(output) catch e { return report_error(3, "the output is incomplete: {e}") }
-  0
+  var exit_code: u8 = 0
+  io.write_stdout(output) catch e { exit_code = report_error(3, "the output is incomplete: {e}") }
+
+  // This comes last, so that a long report doesn't scroll it out of sight.
+  if warning is some(message) { io.print_error("handover: {message}") }
+  exit_code
 }

@@ -34,16 +34,23 @@ fn with_adopted_client(scene: fn()) {
   })
 }
 
-// Returns what a command prints, which has to succeed.
-fn output(command: Str) -> Text {
+// What standard error has, for a journal with this first open period.
+fn warning(open: Str?) -> Text {
+  last_day = open else return ""
+  "handover: the period ending {last_day} is still open, so this journal may change: "
+    + "close before posting\n"
+}
+
+// Returns what a command prints, which has to succeed, with no warning but about `open`.
+fn output(command: Str, open: Str? = none) -> Text {
   result = run_command(command)
-  expect (result.exit_code, result.stderr) == (0, "")
+  expect (result.exit_code, result.stderr) == (0, warning(open))
   result.stdout
 }
 
 // Returns a report's CSV lines without the headings, and with spaces between their cells.
-fn report(command: Str) -> List<Text> {
-  csv.rows(output("{command} --csv"), ',')[1..].map(cells => cells.join(" "))
+fn report(command: Str, open: Str? = none) -> List<Text> {
+  csv.rows(output("{command} --csv", open), ',')[1..].map(cells => cells.join(" "))
 }
 
 fn refused(message: Str) -> CommandResult {
@@ -506,7 +513,8 @@ test "an earlier version's books have balances from the end of their next close"
 
 test "an asset's journal has its sale, and the gain on it" with scenarios {
   with_shop(() => {
-    expect output("journal c --from 2026-01-01 --through 2026-12-31 --asset van") == """
+    journal = "journal c --from 2026-01-01 --through 2026-12-31 --asset"
+    expect output("{journal} van", open: "2026-03-31") == """
       Period      Entry      Class     Account                       Debit     Credit
       2026-03-31  disposals  Vehicles  Cost                           0.00  24,000.00
       2026-03-31  disposals  Vehicles  Accumulated depreciation  12,000.00       0.00
@@ -515,19 +523,18 @@ test "an asset's journal has its sale, and the gain on it" with scenarios {
       Total                                                      25,000.00  25,000.00
 
       """
-    expect run_command("journal c --from 2026-01-01 --through 2026-12-31 --asset car")
-      == refused("car isn't in assets.csv")
+    expect run_command("{journal} car") == refused("car isn't in assets.csv")
   })
 }
 
 test "a closed period's journal stands, and the next one has the corrections" with scenarios {
   with_shop(() => {
     first_quarter = "journal c --from 2026-03-31 --through 2026-03-31"
-    shown = output(first_quarter)
+    shown = output(first_quarter, open: "2026-03-31")
     _ = output("close c --through 2026-03-31 --accept")
     correct_shop()
     expect output(first_quarter) == shown
-    expect output("journal c --from 2026-01-01 --through 2026-07-15") == """
+    expect output("journal c --from 2026-01-01 --through 2026-07-15", open: "2026-06-30") == """
       Period      Entry         Class     Account                       Debit     Credit
       2026-03-31  adjustment    Office    Cost                           0.00   1,666.67
       2026-03-31  adjustment    Office    Accumulated depreciation     522.24       0.00
@@ -572,13 +579,15 @@ test "a journal has the periods that end between its dates, unless they're poste
       expect run_command("journal c --from {dates}") == already_posted("2025-12-31")
     }
 
-    for dates in [
-      "2025-10-01 --through 2025-12-30",
-      "2026-01-01 --through 2026-03-30",
-      "2031-01-01 --through 9999-12-31",
-    ] {
-      expect output("journal c --from {dates} --csv") == "Period,Entry,Class,Account,Debit,Credit\n"
-      expect output("journal c --from {dates}") == """
+    with_no_entries: List<(Str, Str?)> = [
+      ("2025-10-01 --through 2025-12-30", none),
+      ("2026-01-01 --through 2026-03-30", none),
+      ("2031-01-01 --through 9999-12-31", "2031-03-31"),
+    ]
+    for (dates, open) in with_no_entries {
+      expect output("journal c --from {dates} --csv", open)
+        == "Period,Entry,Class,Account,Debit,Credit\n"
+      expect output("journal c --from {dates}", open) == """
         Period  Entry  Class  Account  Debit  Credit
         Total                           0.00    0.00
 
@@ -601,7 +610,7 @@ test "an earlier version's books have journals after their next close" with scen
     write_file("c/events.csv", "{sales}lathe,2018-06-01,disposal,50%,5\n")
     _ = output("close c --through 2020-12-31 --accept")
     expect run_command("{journal} 2020-12-31") == already_posted("2020-12-31")
-    expect report("{journal} 2021-01-01") == [
+    expect report("{journal} 2021-01-01", open: "2021-12-31") == [
       "2021-12-31 depreciation Vehicles Accumulated depreciation 0.00 1440.00",
       "2021-12-31 depreciation Vehicles Depreciation 1440.00 0.00",
     ]
@@ -616,7 +625,7 @@ test "a spreadsheet can't run a class as a formula, or change it as a number" wi
     write_file("c/assets.csv", assets)
     expect report("balances c --through 2019-12-31")[0] == "'{class} 100.00 66.66 33.34"
     expect report("adjustments c")[0].starts_with("lathe 2020-12-31 '{class} ")
-    expect report("journal c --from 2020-01-01 --through 2020-12-31")[0]
+    expect report("journal c --from 2020-01-01 --through 2020-12-31", open: "2020-12-31")[0]
       == "2020-12-31 transfer '{class} Cost 0.00 100.00"
   })
 }
@@ -705,7 +714,8 @@ test "a revision in a closed period is caught up, and a later one replaces it" w
       Closed through 2026-03-31.
 
       """
-    expect output("journal c --from 2026-01-01 --through 2026-12-31 --asset tills") == """
+    journal = "journal c --from 2026-01-01 --through 2026-12-31 --asset tills"
+    expect output(journal, open: "2026-06-30") == """
       Period      Entry         Class   Account                    Debit  Credit
       2026-06-30  depreciation  Office  Accumulated depreciation    0.00  150.00
       2026-06-30  depreciation  Office  Depreciation              150.00    0.00
@@ -802,11 +812,6 @@ test "a client isn't adopted without the classes that are under `Class`" with sc
   })
 }
 
-fn still_open(last_day: Str) -> Text {
-  "handover: the period ending {last_day} is still open, so this journal may change: "
-    + "close before posting\n"
-}
-
 const journal_2025 = "journal c --from 2025-01-01 --through 2025-12-31"
 
 test "a journal has a warning until its period is closed" with scenarios {
@@ -821,7 +826,7 @@ test "a journal has a warning until its period is closed" with scenarios {
       Total                                                      11,000.00  11,000.00
 
       """
-    expect run_command(journal_2025) == CommandResult { stdout, stderr: still_open("2025-12-31") }
+    expect run_command(journal_2025) == CommandResult { stdout, stderr: warning("2025-12-31") }
 
     _ = output("close c --through 2025-12-31")
     expect run_command(journal_2025) == CommandResult { stdout }
@@ -862,8 +867,7 @@ test "a journal names its first open period, and one with no warning never chang
     _ = output(adopt_van.replace("yearly", "quarterly"))
     _ = output("close c --through {quarter_ends[closed]}")
     shown = run_command(journal)
-    expect shown.exit_code == 0
-    expect shown.stderr == if first_open is some(last_day) { still_open(last_day) } else { "" }
+    expect (shown.exit_code, shown.stderr) == (0, warning(first_open))
 
     write_file("c/assets.csv", van_assets.replace("10000,4000,48", "12000,1000,60"))
     _ = output("close c --through 2026-12-31 --accept")

@@ -50,7 +50,8 @@ sed 's/ of 3,/ of 3,1/' client/events.csv > edited && mv edited client/events.cs
 
 # Each entry balances, and the whole journal takes each class from its first balances to its last.
 balances 2015-12-31 > first
-journal 9999-12-31 > entries
+journal 9999-12-31 > entries 2> warning
+test "$(cat warning)" = "handover: the period ending 2021-01-31 is still open, so this journal may change: close before posting"
 balances 9999-12-31 > last
 grep -q '^2021-01-31,transfer,' entries
 awk -F, 'FNR == 1 { next }
