@@ -875,6 +875,36 @@ test "a journal names its first open period, and one with no warning never chang
   })
 }
 
+// These were adopted before there was a journal, and 2025 has been closed since.
+const van_books_from_before_journals =
+  `{"sha256":"f0cd03fd403449bef8f0976354c0702d87ef1de77316e15cbb8bc68ef131230a",`
+    + `"books":{"calendar":{"pattern":"yearly","end_month":12,"end_day":31,"week_end":6},`
+    + `"closed_through":2025,"ledger_start":{"balances":2025,"journal":2026},`
+    + `"histories":{"van":{"closed":[{"period":2023,"balance":{"cost":10000.00,"charged":1500.00,`
+    + `"disposed":0.00,"remaining":8500.00,"final_value":4000.00},"rounding":0.00,`
+    + `"catch_up":0.00},{"period":2024,"balance":{"cost":10000.00,"charged":3000.00,`
+    + `"disposed":0.00,"remaining":7000.00,"final_value":4000.00},"rounding":0.00,`
+    + `"catch_up":0.00},{"period":2025,"balance":{"cost":10000.00,"charged":4500.00,`
+    + `"disposed":0.00,"remaining":5500.00,"final_value":4000.00},"rounding":0.00,`
+    + `"catch_up":0.00}],"unbooked_rounding":0.00,"old_asset":{"first_period":2023,`
+    + `"cost":10000.00,"final_value":4000.00,"life_months":48},"marks":[{"period":2025,`
+    + `"holding":{"class":"Vehicles","cost_removed":0.00,"proceeds":0.00}}],"adjustments":[]}}}}`
+
+fn no_journal_through(last_day: Str) -> CommandResult {
+  refused(
+    "this client's journals start after {last_day}, "
+      + "so whatever your ledger lacks up to then has to be posted by hand"
+  )
+}
+
+test "a period that was closed with no journal isn't called posted" with scenarios {
+  with_client(() => {
+    write_file("c/assets.csv", van_assets)
+    write_file("c/closed.json", van_books_from_before_journals)
+    expect run_command(journal_2025) == no_journal_through("2025-12-31")
+  })
+}
+
 // The simulated clock starts on 2027-03-01, just after 09:00 UTC.
 test "a period can be closed on its last day, and not the day before" with scenarios {
   with_client(() => {
