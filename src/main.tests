@@ -495,7 +495,8 @@ test "classes match exactly, and sort by character code" with scenarios {
   })
 }
 
-const close_first = "an earlier version closed these books, so close another period first"
+const close_first = "an earlier version closed these books, so close another period first, "
+  + "but the periods that you close then will have no journal, and have to be posted by hand"
 
 test "an earlier version's books have balances from the end of their next close" with scenarios {
   with_client(() => {
@@ -902,6 +903,42 @@ test "a period that was closed with no journal isn't called posted" with scenari
     write_file("c/assets.csv", van_assets)
     write_file("c/closed.json", van_books_from_before_journals)
     expect run_command(journal_2025) == no_journal_through("2025-12-31")
+  })
+}
+
+type Year = Int where 2017 <= it <= 2022
+
+test "a period has a journal, or `adopt` closed it, or I'm told to post it by hand" (
+  is_from_before_journals: Bool,
+  closes: [Year; 2],
+  a: Year,
+  b: Year,
+) with scenarios {
+  (from, through) = (min(a, b), max(a, b))
+  journal = "journal c --from {from}-01-01 --through {through}-12-31"
+  with_client(() => {
+    if is_from_before_journals {
+      write_file("c/closed.json", books_with_checksum)
+    } else {
+      _ = output(adopt.replace("2019", "2018"))
+    }
+
+    var first_close: Year? = none
+    for year in closes {
+      _ = output("close c --through {year}-12-31 --accept")
+      if first_close is none and year > 2018 { first_close = year }
+
+      result = run_command(journal)
+      if not is_from_before_journals and from <= 2018 {
+        expect result == already_posted("2018-12-31")
+      } else if is_from_before_journals and first_close is none {
+        expect result == refused(close_first)
+      } else if is_from_before_journals and first_close is some(last) and from <= last {
+        expect result == no_journal_through("{last}-12-31")
+      } else {
+        expect result.exit_code == 0
+      }
+    }
   })
 }
 
