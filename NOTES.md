@@ -25,6 +25,7 @@
     balances, to the cent.
 11. A revised final value changes no figure in a period before its own, and never changes an asset's
     cost held.
+12. No period is called "already posted" unless `adopt` closed it.
 
 ## Other rules
 - The old module knew equal and declining amounts, and whole disposals. Any other event that's dated
@@ -58,7 +59,7 @@
 - `adopt` fixes the classes as they stand, and the stated cost and proceeds of each whole disposal in
   its periods. What a partial disposal removed or brought in then is an adjustment.
 - A journal's dates needn't end periods. If no period ends on or between them, it's empty, even among
-  those that are already posted. A date outside the old module's years is refused.
+  those that have no journal. A date outside the old module's years is refused.
 - A correction to assets.csv applies from the asset's start, so it's caught up. To change a life or a
   final value from now on, enter a `revised_life` or a `revised_final_value`.
 - An asset with closed figures has to stay in assets.csv, under the same id, in the same case. That

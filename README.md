@@ -69,9 +69,10 @@ error names the first. Its output and exit code are the same as without that war
 
 The periods that `adopt` closed are already posted, so `journal` refuses them. `balances` shows them.
 
-Both commands refuse books that an earlier version closed, until another period is closed. That close
-takes the classes, cost removed and proceeds as they stand, with no adjustment for them. Balances
-start at its last period and journals after it, so its own periods still have to be posted by hand.
+Both commands refuse books that were adopted before there was a `journal`, until another period is
+closed. That close takes the classes, cost removed and proceeds as they stand, with no adjustment for
+them. Balances start at its last period and journals after it, so its own periods have no journal.
+Whatever your ledger lacks up to then has to be posted by hand, and the refusals say so.
 
 ## A client's folder
 

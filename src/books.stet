@@ -46,6 +46,8 @@ pub fn Books.adopt(register: Register, calendar: Calendar, through: PeriodId) ->
     result.ledger_start is some(start) and start.balances == 0 and start.journal == through + 1
   }
 
+  claim if succeeds { result.posted_through() == through }
+
   // Every asset's old figures go on record, and no others do.
   claim if succeeds {
     every id, asset in register {
@@ -74,6 +76,13 @@ pub fn Books.adopt(register: Register, calendar: Calendar, through: PeriodId) ->
 
   ledger_start = LedgerStart { balances: 0, journal: through + 1 }
   Books { calendar, closed_through: through, ledger_start, histories }
+}
+
+// The last of the periods that `adopt` closed, which are in the ledger already. Books from before
+// there was a journal don't say which those were, and their balances start at a later close.
+pub fn Books.posted_through(self) -> Int? {
+  start = try @ledger_start
+  if start.balances == 0 { start.journal - 1 } else { none }
 }
 
 const no_history = History {}
@@ -117,7 +126,8 @@ proof fn closed_rows_stand(rows: [Row], closed: [Row], closed_through: Int) {
   }
 }
 
-// No period is reopened or moved, and no closed figure is changed, dropped or added to.
+// No period is reopened or moved, and no closed figure is changed, dropped or added to. Nor does
+// any more count as posted.
 pub spec fn Books.keeps(self, earlier: Books) -> Bool {
   @calendar == earlier.calendar
     and @closed_through >= earlier.closed_through
@@ -129,6 +139,7 @@ pub spec fn Books.keeps(self, earlier: Books) -> Bool {
       ) and @history(id).posts_as(earlier.history(id), earlier.closed_through)
     }
     and (earlier.ledger_start is none or @ledger_start == earlier.ledger_start)
+    and @posted_through() == earlier.posted_through()
 }
 
 pub fn Books.schedule(self, id: Str, asset: Asset) -> List<Row> {

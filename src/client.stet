@@ -154,10 +154,15 @@ pub fn Client.journal_periods(self, from: time.Date, through: time.Date) -> (Per
   if Legacy.period(calendar, last).last_day > through { last -= 1 }
 
   if first <= last and first < start {
-    posted_through = Legacy.period(calendar, start - 1).last_day
-    fail Refusal {
-      message: "the periods through {posted_through} are already posted, so start after that",
+    last_day = Legacy.period(calendar, start - 1).last_day
+    message = if @books.posted_through() == start - 1 {
+      "the periods through {last_day} are already posted, so start after that"
+    } else {
+      "this client's journals start after {last_day}, "
+        + "so whatever your ledger lacks up to then has to be posted by hand"
     }
+
+    fail Refusal { message }
   }
 
   (first, last)
@@ -191,7 +196,8 @@ pub fn Client.balances_period(self, last_day: time.Date) -> PeriodId {
 
 fn Client.ledger_start(self) -> LedgerStart {
   @books.ledger_start else fail Refusal {
-    message: "an earlier version closed these books, so close another period first",
+    message: "an earlier version closed these books, so close another period first, "
+      + "but the periods that you close then will have no journal, and have to be posted by hand",
   }
 }
 

@@ -610,7 +610,7 @@ test "an earlier version's books have journals after their next close" with scen
     write_file("c/assets.csv", classed("Plant", "Vehicles"))
     write_file("c/events.csv", "{sales}lathe,2018-06-01,disposal,50%,5\n")
     _ = output("close c --through 2020-12-31 --accept")
-    expect run_command("{journal} 2020-12-31") == already_posted("2020-12-31")
+    expect run_command("{journal} 2020-12-31") == no_journal_through("2020-12-31")
     expect report("{journal} 2021-01-01", open: "2021-12-31") == [
       "2021-12-31 depreciation Vehicles Accumulated depreciation 0.00 1440.00",
       "2021-12-31 depreciation Vehicles Depreciation 1440.00 0.00",
