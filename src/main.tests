@@ -942,6 +942,41 @@ test "a period has a journal, or `adopt` closed it, or I'm told to post it by ha
   })
 }
 
+test "the amount in a refusal stops the charges, even if a disposal follows" with scenarios {
+  (entered, later_events, problem, highest, too_high, line) = each(
+    (
+      "9000",
+      "van,2025-06-01,disposal,,,50%",
+      "4500.00, which is above the 3500.00",
+      "7000.00",
+      "7000.01",
+      "7000.00 0.00 0.00 0.00 0.00 3500.00 3500.00",
+    ),
+    (
+      "9500",
+      "van,2025-06-01,disposal,,,75%\nvan,2025-09-01,improvement,500,,",
+      "2375.00, which is above the 2250.00",
+      "9000.01",
+      "9000.02",
+      "7000.00 500.00 0.00 0.00 0.00 5250.00 2250.00",
+    ),
+  )
+  events = "{no_events}van,2025-03-01,revised_final_value,AMOUNT,,\n{later_events}\n"
+  with_van(() => {
+    write_file("c/events.csv", events.replace("AMOUNT", entered))
+    expect run_command("schedule c") == refused(
+      "events.csv: line 2: the final value of van would be {problem} remaining "
+        + "before that period's charge, so enter at most {highest}"
+    )
+
+    write_file("c/events.csv", events.replace("AMOUNT", too_high))
+    expect run_command("schedule c").stderr.ends_with("at most {highest}\n")
+
+    write_file("c/events.csv", events.replace("AMOUNT", highest))
+    expect report("schedule c")[2..] == ["van FY2025 open {line}"]
+  })
+}
+
 // The simulated clock starts on 2027-03-01, just after 09:00 UTC.
 test "a period can be closed on its last day, and not the day before" with scenarios {
   with_client(() => {
