@@ -1,3 +1,6 @@
+import ./samples { Offset, Price, Sevenths }
+import ./schedule { balance_at }
+
 const yearly = Calendar { pattern: :yearly, end_month: 12, end_day: 31, week_end: 6 }
 const asset_columns = "asset,in_service,cost,final_value,life_months,method,rate\n"
 const event_columns = "asset,date,event,amount,life_months,share\n"
@@ -310,6 +313,63 @@ test "a final value above the value remaining is refused, on the line that's in 
   expect problem_with(van_row, events)
     == "events.csv: line 4: the final value of van would be 750.01, "
       + "which is above the 750.00 remaining before that period's charge"
+}
+
+// There are few dates, so that events often share a day or a year. They're in any order.
+type Date = Int where 0 <= it <= 3
+type Deed = improve(Price) | revalue(Amount) | revise(Offset) | sell(Sevenths) | sell_nearly_all
+
+fn event_line(date: Date, deed: Deed) -> Text {
+  cells = match deed {
+    :improve(amount) => "improvement,{amount},,"
+    :revalue(amount) => "revised_final_value,{amount},,"
+    :revise(years) => "revised_life,,{12 * years + 1},"
+    :sell(part) => "disposal,,,{part} of 8"
+    :sell_nearly_all => "disposal,,,99.7%"
+  }
+
+  "van,{["2021-01-01", "2021-06-01", "2021-12-31", "2023-06-01"][date]},{cells}"
+}
+
+fn with_amount(lines: [Text], at: Int, amount: Money) -> List<Text> {
+  var cells = lines[at].split(',').map(cell => Text(cell)), changed = copy lines
+  cells[3] = "{amount}"
+  changed[at] = cells.join(",")
+  changed
+}
+
+test "entering a refusal's amount leaves no charge, and a cent more is refused" (
+  date: Date,
+  others: List<(Date, Deed)>,
+  is_declining: Bool,
+) {
+  van = if is_declining { van_row } else { van_row.replace("declining,25%", "equal,") }
+  var lines = [event_line(date, :revalue(max_amount))]
+    + others.map(((other_date, deed)) => event_line(other_date, deed))
+
+  // Each refusal is followed in turn, on the line that it blames. Its last amount is entered.
+  var stopped_in = List<Int>()
+  loop {
+    problem = problem_with(van, lines.join("\n"))
+    if problem == "none" { break }
+
+    line = problem.trim_prefix("events.csv: line ").cut(':').0.to_int() else panic("{problem}")
+    highest = problem.words().filter_map(word => Money.read(word)).last() else panic("{problem}")
+    expect problem_with(van, with_amount(lines, line - 2, highest + 0.01).join("\n"))
+      .starts_with("events.csv: line {line}: the final value of van would be ")
+
+    lines = with_amount(lines, line - 2, highest)
+    year = if lines[line - 2].starts_with("van,2021") { 2021 } else { 2023 }
+    expect not stopped_in.has(year)
+    stopped_in.push(year)
+  }
+
+  asset = parse(asset_columns + van, event_columns + lines.join("\n"), yearly)["van"]
+  rows = depreciation.calculate(asset, 12)
+  for year in stopped_in {
+    next_event = asset.events.first_where(event => event.period > year)?.period else 9999
+    expect balance_at(rows, next_event - 1).charged == balance_at(rows, year - 1).charged
+  }
 }
 
 test "whatever is accepted of a damaged register can be calculated" (position: u16, byte: Ascii) {
