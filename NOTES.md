@@ -1,10 +1,7 @@
 # Notes
 
 ## Open questions
-- **What if I revise a final value to more than the value remaining?** The schedule could then end at
-  the final value only by writing the asset up, so the event is refused, to keep rule 3. To just stop
-  the charges, enter the value remaining, which the refusal gives. If a higher amount should stop them
-  too, rule 3 has to change.
+None.
 
 ## Rules that must always hold
 1. A figure in a closed period never changes, whatever I enter or correct later.
@@ -26,6 +23,8 @@
 11. A revised final value changes no figure in a period before its own, and never changes an asset's
     cost held.
 12. No period is called "already posted" unless `adopt` closed it.
+13. A final value above the value remaining is refused. Entering the amount that the refusal gives
+    leaves no charge until a later period's event, and a cent more is refused.
 
 ## Other rules
 - The old module knew equal and declining amounts, and whole disposals. Any other event that's dated
@@ -45,6 +44,7 @@
 - A revised final value is for all that's still held, and may be higher or lower than before. It's
   checked against the recalculated value remaining, after all of its period's events and before the
   charge. So an improvement in the same period counts, and a correction can get an old revision refused.
+  The refusal blames the period's last revision, and its amount allows for the disposals after that.
 - The value disposed of is book value, and the gain or loss is the proceeds less that. A disposal also
   removes its share of the cost held, even from a worn-out asset. The part kept is rounded to the
   nearest cent, with halves up.

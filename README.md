@@ -84,6 +84,8 @@ Whatever your ledger lacks up to then has to be posted by hand, and the refusals
   `share` of what's still held, such as `25%`, `1 of 3` or `100%`, and may have `proceeds`.
   A `revised_final_value` needs an `amount`, which is the new final value of all that's still held. It
   changes only the charges from its period on, and is refused if it's above the value remaining then.
+  The refusal gives the most that its line can have, as in "at most 7000.00". Enter that to stop the
+  charges.
 - **closed.json** is written by `adopt` and `close`. It's the only record of the closed figures, so
   back it up, and don't edit it. It has a checksum, and is refused if it has changed. One that an
   earlier version wrote gets its checksum when the next period is closed. An earlier version can't

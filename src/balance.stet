@@ -1,6 +1,6 @@
 // Where an asset's cost has gone. Only this module can make or change a Balance.
 import json { Json }
-import ./money { Amount, max_amount }
+import ./money { Amount, Money, max_amount }
 
 // `cost` is all that was ever spent, including the cost of parts that have since been disposed of.
 pub type Balance {
@@ -84,6 +84,14 @@ pub fn Share.leaves(self, amount: Amount) -> Amount {
   claim result.units == @exactly_leaves(amount.units)
 
   amount.mul_div(@whole - @part, @whole, :half_up) else never
+}
+
+// The highest amount of which this share leaves `kept`. Rounding may let several do so.
+pub fn Share.most_that_leaves(self, kept: Amount) -> Amount {
+  require not @is_everything()
+
+  (whole, left) = (i128(@whole), i128(@whole - @part))
+  Money.units(Int((whole * (2 * kept.units + 1) - 1) / (2 * left)))
 }
 
 pub spec fn Share.exactly_leaves(self, cents: Int) -> Int {

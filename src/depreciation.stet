@@ -46,6 +46,23 @@ fn are_in_order(first_period: PeriodId, events: [Event]) -> Bool {
 // charges could end there.
 pub data FinalValueTooHigh { period: PeriodId, final_value: Amount, remaining: Amount }
 
+// The highest amount that the period's last revision could have. The disposals after it shrink the
+// final value, so this works back through them from the value remaining.
+pub fn FinalValueTooHigh.highest_amount(self, events: [Event]) -> Amount {
+  var highest = @remaining
+  for event in reverse events {
+    if event.period != @period { continue }
+
+    match event.change {
+      :improvement(_) | :revised_life(_) => {}
+      :revised_final_value(_) => return highest
+      :disposal(share, _) => highest = share.most_that_leaves(highest)
+    }
+  }
+
+  panic("only a revision is refused")
+}
+
 // An amount that's charged in equal parts. Its running total is rounded, and not each part, so the
 // rounding never builds up.
 data Spread { amount: Amount, from_age: Int }

@@ -757,7 +757,8 @@ test "a final value above the value remaining stops every command" with scenario
     write_file("c/events.csv", "{no_events}van,2020-06-01,revised_final_value,6000.01,,\n")
     expect run_command(command) == refused(
       "events.csv: line 2: the final value of van would be 6000.01, "
-        + "which is above the 6000.00 remaining before that period's charge"
+        + "which is above the 6000.00 remaining before that period's charge, "
+        + "so enter at most 6000.00"
     )
     expect read_file("c/closed.json") == saved
   })

@@ -127,7 +127,8 @@ fn Listing.check_final_values(self, id: Str, asset: Asset, calendar: Calendar) {
     fail BadLine {
       line: blamed.line,
       problem: "the final value of {id} would be {refused.final_value}, "
-        + "which is above the {refused.remaining} remaining before that period's charge",
+        + "which is above the {refused.remaining} remaining before that period's charge, "
+        + "so enter at most {refused.highest_amount(asset.events)}",
     }
   }
 }

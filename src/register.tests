@@ -312,7 +312,17 @@ test "a final value above the value remaining is refused, on the line that's in 
     """
   expect problem_with(van_row, events)
     == "events.csv: line 4: the final value of van would be 750.01, "
-      + "which is above the 750.00 remaining before that period's charge"
+      + "which is above the 750.00 remaining before that period's charge, so enter at most 750.00"
+}
+
+test "a refusal gives the highest amount for the largest figures and the finest shares too" {
+  (cost, share, highest) = each(
+    ("9999999999999.98", "1 of {Int.max_value()}", "9999999999999.98"),
+    ("0", "999999999999999 of 1000000000000000", "4999999999999.99"),
+    ("0", "1 of 2", "0.00"),
+  )
+  events = "{revised},{max_amount},,\nvan,2021-07-01,disposal,,,{share}"
+  expect problem_with("van,2021-01-01,{cost},0,12,equal,", events).ends_with("at most {highest}")
 }
 
 // There are few dates, so that events often share a day or a year. They're in any order.
