@@ -143,6 +143,10 @@ were closed.
   charge spread again over the life that's left after each event.
 - A revised final value changes none of an asset's figures in a period before its own, and never
   changes its cost held.
+- If a final value is refused, and the amount that's worked out for the refusal is entered on that
+  period's last revision, then that period is no longer refused, and the recalculated schedule has no
+  charge from it until a later period's event. A cent more is refused. That the message has that amount,
+  and that revision's line, is only tested.
 
 **The journal and the balances**
 - Every entry's debits equal its credits. Each posting is the net of one class and account, on one
@@ -156,6 +160,10 @@ were closed.
 - In an open period, an asset has its present class and its proceeds so far, and each disposal has
   removed its share of the cost held, with the part kept rounded to the nearest cent, halves up. Once
   it's in service, its accumulated depreciation isn't negative.
+- A journal's periods get a warning just if one of them is open. Which one it names, and printing it,
+  are only tested.
+- The periods that count as posted are the ones that `adopt` closed, and no close changes that, even
+  for books from before there was a `journal`. The wording of each refusal is only tested.
 
 ## What's tested, or checked as it runs
 
@@ -174,7 +182,7 @@ were closed.
 - The lines of `schedule` and `compare`, with their grouping and columns, are tested against plain
   versions. Turning any report into text or CSV is tested on examples.
 - Reading the command line and the CSV files, and finding the period of an asset's or an event's
-  date, are tested. So is the fact that a valid command is accepted and finishes.
+  date, are tested, with generated headings. So is the fact that a valid command is accepted and finishes.
 - The proofs about `close` go from the bytes of closed.json to the bytes that should replace them.
   Reading and writing the file are tested, with crashes, power cuts and two commands at once.
 - The checksum and the sums in closed.json are checked each time it's read. That doesn't notice an

@@ -89,6 +89,12 @@ pub fn Share.leaves(self, amount: Amount) -> Amount {
 // The highest amount of which this share leaves `kept`. Rounding may let several do so.
 pub fn Share.most_that_leaves(self, kept: Amount) -> Amount {
   require not @is_everything()
+  claim @exactly_leaves(result.units) == kept.units
+  claim every cents: Int {
+    if cents >= 0 {
+      (@exactly_leaves(cents) <= kept.units) == (cents <= result.units)
+    }
+  }
 
   (whole, left) = (i128(@whole), i128(@whole - @part))
   Money.units(Int((whole * (2 * kept.units + 1) - 1) / (2 * left)))

@@ -46,11 +46,36 @@ fn are_in_order(first_period: PeriodId, events: [Event]) -> Bool {
 // charges could end there.
 pub data FinalValueTooHigh { period: PeriodId, final_value: Amount, remaining: Amount }
 
+// The final value that a period ends with, if its last revision is for this many cents.
+pub spec fn revised_to(cents: Int, events: [Event], period: Int) -> Int {
+  claim if cents >= 0 { result >= 0 }
+
+  last = events.last() else return cents
+  before = revised_to(cents, events[..events.size - 1], period)
+  if last.period != period { return before }
+
+  match last.change {
+    :improvement(_) | :revised_life(_) => before
+    :revised_final_value(_) => cents
+    :disposal(share, _) => share.exactly_leaves(before)
+  }
+}
+
 // The highest amount that the period's last revision could have. The disposals after it shrink the
 // final value, so this works back through them from the value remaining.
 pub fn FinalValueTooHigh.highest_amount(self, events: [Event]) -> Amount {
+  claim revised_to(result.units, events, @period) == @remaining.units
+  claim revised_to(result.units + 1, events, @period) > @remaining.units
+
   var highest = @remaining
-  for event in reverse events {
+  for at, event in reverse events {
+    invariant every cents: Int {
+      spec so_far = revised_to(cents, events[..at], @period)
+      spec at_end = revised_to(cents, events, @period)
+      (so_far != highest.units or at_end == @remaining.units)
+        and (so_far <= highest.units or at_end > @remaining.units)
+    }
+
     if event.period != @period { continue }
 
     match event.change {
@@ -250,6 +275,15 @@ pub fn try_calculate(asset: Asset, period_months: PeriodMonths) -> List<Row> {
 
   claim every period: Int {
     if succeeds and period < asset.first_period { standing(result, period) == Balance.zero() }
+  }
+
+  // A refusal has its period's real amounts, and is only for a final value that's too high.
+  claim if fails FinalValueTooHigh { period, final_value: revised, remaining } {
+    spec due = planned(asset, period_months, period - 1).after_all(asset.events, period)
+    period >= asset.first_period
+      and remaining.units == due.remaining
+      and revised.units == due.final_value
+      and revised > remaining
   }
 
   // Value is disposed of only by a disposal, and by its share.
