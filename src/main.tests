@@ -978,6 +978,28 @@ test "the amount in a refusal stops the charges, even if a disposal follows" wit
   })
 }
 
+test "a 4-4-5 year that ends around New Year is named for most of its days" with scenarios {
+  with_client(() => {
+    write_file("c/assets.csv", van_assets + "oven,2021-01-03,2400,0,24,equal,,Plant\n")
+    expect output("adopt c --periods 4-4-5 --year-end 01-03 --through 2024-12-28")
+      == "Closed through 2024-12-28 with the old module's figures.\n"
+    expect output("schedule c") == """
+      Asset  Period  Status   Opening      Added    Charge  Rounding  Catch-up  Disposed  Remaining
+      van    FY2023  closed      0.00  10,000.00  1,500.00      0.00      0.00      0.00   8,500.00
+      van    FY2024  closed  8,500.00       0.00  1,500.00      0.00      0.00      0.00   7,000.00
+      van    FY2025  open    7,000.00       0.00  1,500.00      0.00      0.00      0.00   5,500.00
+      van    FY2026  open    5,500.00       0.00  1,500.00      0.00      0.00      0.00   4,000.00
+      oven   FY2021  closed      0.00   2,400.00  1,200.00      0.00      0.00      0.00   1,200.00
+      oven   FY2022  closed  1,200.00       0.00  1,200.00      0.00      0.00      0.00       0.00
+
+      """
+    expect report("compare c --asset oven") == [
+      "oven FY2021 closed 1200.00 1200.00 0.00 1200.00 1200.00",
+      "oven FY2022 closed 1200.00 1200.00 0.00 0.00 0.00",
+    ]
+  })
+}
+
 // The simulated clock starts on 2027-03-01, just after 09:00 UTC.
 test "a period can be closed on its last day, and not the day before" with scenarios {
   with_client(() => {
