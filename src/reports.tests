@@ -146,3 +146,34 @@ test "a comparison has the C module's own figures beside the schedule's" (
 
   expect comparison(books, register, grouping).lines == expected
 }
+
+type Year = Int where 1001 <= it <= 9990
+
+test "a year is named for the one that it ends in, or around New Year, that holds most of it" (
+  drawn: Calendar,
+  year: Year,
+) {
+  // Every weekday is tried for the first days of January, where the rule changes.
+  var calendars: List<Calendar> = [drawn]
+  for end_day in 1..=8 {
+    for week_end in 1..=7 {
+      calendars.push(Calendar { ..drawn, end_month: 1, end_day, week_end })
+    }
+  }
+
+  for calendar in calendars {
+    per_year = 12 / calendar.pattern.months
+    [span] = spans(calendar, [year * per_year], :year) else panic("a period is in one year")
+    first_day = Legacy.period(calendar, span.first).first_day
+    last_day = Legacy.period(calendar, span.last).last_day
+    middle_day = first_day.plus_days(182) else panic("the year is in range")
+    is_around_new_year =
+      calendar.pattern is :four_four_five and calendar.end_month == 1 and calendar.end_day <= 6
+    expect span.name == "FY{if is_around_new_year { middle_day.year } else { last_day.year }}"
+
+    // Whatever the rule is, a year has a day in the one that it's named for, and its own name.
+    named = span.name.trim_prefix("FY").to_int() else panic("that's a year")
+    expect first_day.year <= named <= last_day.year
+    expect spans(calendar, [span.last + 1], :year)[0].name == "FY{named + 1}"
+  }
+}
