@@ -69,9 +69,11 @@ None.
   even for an asset that's gone, where it moves cents between depreciation and value disposed of.
 - `compare` shows the old schedule as it stood at `adopt`, so an asset that's entered later has none.
   Its new charge includes the adjustments, which `schedule` shows apart from the charge.
-- A period in which nothing moves has no line, unless it's the asset's first. A financial year is
-  named for the year in which it ends, and a period by its last day. An asset with no cost has no
-  line at all if it's entered after its first period has closed.
+- A period in which nothing moves has no line, unless it's the asset's first. An asset with no cost
+  has no line at all if it's entered after its first period has closed.
+- A period is named by its last day, and a financial year for the year in which it ends. But for 4-4-5
+  with a year end from 01-01 to 01-06, every year, closed or open, is named for the calendar year that
+  holds most of it. So the old module's years 1000 to 9999 are then FY999 to FY9998.
 - If the year ends on the last day of a month (or on 28 February), so does every period. A 4-4-5 year
   ends on the last `--week-end` on or before `--year-end`. Its last period takes any 53rd week, and
   each period counts as one month. Other calendars ignore `--week-end`.

@@ -180,7 +180,8 @@ were closed.
   test also checks what `adopt` fixes, and that the lines balance, reconcile and stay as they were
   closed. Which periods the dates choose, and which are refused, is tested on examples.
 - The lines of `schedule` and `compare`, with their grouping and columns, are tested against plain
-  versions. Turning any report into text or CSV is tested on examples.
+  versions, and the years' names against their dates. Turning any report into text or CSV is tested on
+  examples.
 - Reading the command line and the CSV files, and finding the period of an asset's or an event's
   date, are tested, with generated headings. So is the fact that a valid command is accepted and finishes.
 - The proofs about `close` go from the bytes of closed.json to the bytes that should replace them.

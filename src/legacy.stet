@@ -26,7 +26,7 @@ pub data Calendar { pattern: Pattern, end_month: Month, end_day: Day, week_end: 
 // Periods are numbered consecutively, across years.
 pub type PeriodId = Int where 0 <= it <= 120_000
 
-// `year` is the one in which the financial year ends, and `number` counts from 1 within it.
+// `year` is the one that has the financial year's `end_day`, and `number` counts from 1 within it.
 pub data Period { year: time.Year, number: Month, first_day: time.Date, last_day: time.Date }
 
 // The old module knows the financial years 1000 to 9999.

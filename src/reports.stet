@@ -3,7 +3,7 @@ import ./depreciation { Asset }
 import ./history { Adjustment }
 import ./journal { Journal, Kind }
 import ./ledger
-import ./legacy { Calendar, Legacy, PeriodId }
+import ./legacy { Calendar, Legacy, Period, PeriodId }
 import ./old_schedule
 import ./register { Register }
 import ./schedule { Row, movement }
@@ -225,7 +225,11 @@ fn spans(calendar: Calendar, periods: [PeriodId], grouping: Grouping) -> List<Sp
       :period => Span { name: "{period.last_day}", first: id, last: id }
       :year => {
         first = id - (period.number - 1)
-        Span { name: "FY{period.year}", first, last: first + 12 / calendar.pattern.months - 1 }
+        Span {
+          name: year_name(calendar, period),
+          first,
+          last: first + 12 / calendar.pattern.months - 1,
+        }
       }
       :asset => {
         last = periods[periods.size - 1]
@@ -239,6 +243,14 @@ fn spans(calendar: Calendar, periods: [PeriodId], grouping: Grouping) -> List<Sp
   }
 
   found
+}
+
+// The old module numbers a year by its --year-end. A 4-4-5 year ends up to six days before that, so
+// with one early in January it may end in December, and most of it is in the year before.
+fn year_name(calendar: Calendar, period: Period) -> Text {
+  may_end_in_december =
+    calendar.pattern is :four_four_five and calendar.end_month == 1 and calendar.end_day <= 6
+  "FY{if may_end_in_december { period.year - 1 } else { period.year }}"
 }
 
 fn Span.status(self, closed_through: PeriodId) -> Str {
