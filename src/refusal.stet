@@ -162,8 +162,6 @@ proof fn amount_waits(
   last = events.size - 1
   if at < last {
     amount_waits(plan, events[..last], entered[..last], at, cents, period)
-  } else {
-    prove entered[..last] == events[..last]
   }
 }
 
@@ -177,8 +175,6 @@ proof fn amount_is_followed(plan: Plan, events: [Event], entered: [Event], at: I
   last = events.size - 1
   if at < last {
     amount_is_followed(plan, events[..last], entered[..last], at, cents)
-  } else {
-    prove entered[..last] == events[..last]
   }
 }
 
