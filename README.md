@@ -162,8 +162,8 @@ were closed.
   it's in service, its accumulated depreciation isn't negative.
 - A journal's periods get a warning just if one of them is open. Which one it names, and printing it,
   are only tested.
-- The periods that count as posted are the ones that `adopt` closed, and no close changes that, even
-  for books from before there was a `journal`. The wording of each refusal is only tested.
+- The books count the periods that `adopt` closed as posted, and no close adds to those. That books from
+  before there was a `journal` start with none, and that the refusals go by this, are only tested.
 
 ## What's tested, or checked as it runs
 
@@ -178,12 +178,14 @@ were closed.
 - Gathering the assets for `journal` and `balances`, and laying out and ordering the lines, are tested
   against a plain version, on generated clients that are corrected and closed again and again. That
   test also checks what `adopt` fixes, and that the lines balance, reconcile and stay as they were
-  closed. Which periods the dates choose, and which are refused, is tested on examples.
+  closed. Which periods the dates choose, and which are refused, is tested on examples and on
+  generated dates.
 - The lines of `schedule` and `compare`, with their grouping and columns, are tested against plain
   versions, and the years' names against their dates. Turning any report into text or CSV is tested on
   examples.
 - Reading the command line and the CSV files, and finding the period of an asset's or an event's
-  date, are tested, with generated headings. So is the fact that a valid command is accepted and finishes.
+  date, are tested. So is the fact that a valid command is accepted and finishes. Each column's heading
+  is tried with generated capitals and white space.
 - The proofs about `close` go from the bytes of closed.json to the bytes that should replace them.
   Reading and writing the file are tested, with crashes, power cuts and two commands at once.
 - The checksum and the sums in closed.json are checked each time it's read. That doesn't notice an
