@@ -7,29 +7,102 @@ import server/scenarios {
 import time
 import ./checksum
 
-const assets = """
-  asset,in_service,cost,final_value,life_months,method,rate
-  lathe,2018-05-01,100.00,0.00,36,equal,
-  van,2019-02-01,10000.00,1000.00,48,declining,40%
+// A client's two files, which go in the folder c, and the periods that it's adopted with.
+data SampleClient { assets: Text, events: Text = no_events, periods: Text, through: Text }
 
-  """
+fn SampleClient.adopt(self) -> Text {
+  "adopt c --periods {@periods} --year-end 12-31 --through {@through}"
+}
 
 const no_events = "asset,date,event,amount,life_months,share\n"
-const adopt = "adopt c --periods yearly --year-end 12-31 --through 2019-12-31"
 
-fn with_client(scene: fn()) {
+// The old module's rounding leaves a cent on the lathe.
+const workshop = SampleClient {
+  assets: """
+    asset,in_service,cost,final_value,life_months,method,rate
+    lathe,2018-05-01,100.00,0.00,36,equal,
+    van,2019-02-01,10000.00,1000.00,48,declining,40%
+
+    """,
+  periods: "yearly",
+  through: "2019-12-31",
+}
+
+// It has several classes, and disposals on both sides of the handover.
+const shop = SampleClient {
+  assets: """
+    asset,in_service,cost,final_value,life_months,method,rate,class
+    van,2024-01-10,24000.00,0.00,48,equal,,Vehicles
+    laptops,2025-01-20,5000.00,300.00,36,equal,,Office
+    desk,2024-01-01,1200.00,0.00,60,equal,,Office
+    tills,2021-05-03,1200.01,0.00,3,equal,,
+    press,2026-01-05,12000.00,0.00,60,equal,,Office
+
+    """,
+  events: """
+    asset,date,event,amount,life_months,share,proceeds
+    van,2026-02-15,disposal,,,100%,13000.00
+    laptops,2025-08-01,disposal,,,1 of 3,900.00
+    desk,2025-05-01,disposal,,,100%,500.00
+    tills,2026-03-01,disposal,,,1 of 2,
+    press,2026-05-20,improvement,1900.00,,,
+
+    """,
+  periods: "quarterly",
+  through: "2025-12-31",
+}
+
+// It has revised its final values, on both sides of the handover.
+const bakery = SampleClient {
+  assets: """
+    asset,in_service,cost,final_value,life_months,method,rate,class
+    van,2024-01-10,24000.00,4000.00,48,equal,,Vehicles
+    laptops,2025-01-20,5000.00,300.00,36,equal,,Office
+    tills,2024-01-03,1200.00,200.00,12,equal,,Office
+    oven,2025-01-06,9000.00,500.00,48,declining,30.0%,Plant
+    racks,2026-01-05,10000.00,1000.00,18,equal,,Plant
+
+    """,
+  events: """
+    asset,date,event,amount,life_months,share,proceeds
+    van,2026-02-15,revised_final_value,6000.00,,,
+    laptops,2025-08-01,revised_final_value,0.00,,,
+    tills,2026-05-10,revised_final_value,50.00,,,
+    oven,2026-01-01,revised_final_value,4500.00,,,
+    racks,2026-04-20,revised_final_value,2000.01,,,
+    racks,2026-04-20,disposal,,,1 of 4,1500.00
+    racks,2026-10-01,disposal,,,1 of 2,
+
+    """,
+  periods: "quarterly",
+  through: "2025-12-31",
+}
+
+// It has one van, which opens 2025 at 7,000.00.
+const courier = SampleClient {
+  assets: """
+    asset,in_service,cost,final_value,life_months,method,rate,class
+    van,2023-01-01,10000,4000,48,equal,,Vehicles
+
+    """,
+  periods: "yearly",
+  through: "2024-12-31",
+}
+
+// Runs a scene with the client's two files, and no closed.json.
+fn with_client(sample: SampleClient, scene: fn()) {
   scenarios.run(
     main,
     autostart: false,
-    files: [("c/assets.csv", assets), ("c/events.csv", no_events)],
+    files: [("c/assets.csv", sample.assets), ("c/events.csv", sample.events)],
     scene,
   )
 }
 
-fn with_adopted_client(scene: fn()) {
-  with_client(() => {
-    expect run_command(adopt)
-      == CommandResult { stdout: "Closed through 2019-12-31 with the old module's figures.\n" }
+fn with_adopted(sample: SampleClient, scene: fn()) {
+  with_client(sample, () => {
+    expect output(sample.adopt())
+      == "Closed through {sample.through} with the old module's figures.\n"
     scene()
   })
 }
@@ -58,7 +131,7 @@ fn refused(message: Str) -> CommandResult {
 }
 
 test "a schedule has the old closed figures, and then the new ones" with scenarios {
-  with_adopted_client(() => {
+  with_adopted(workshop, () => {
     expect run_command("schedule c --asset lathe").stdout == """
       Asset  Period  Status  Opening   Added  Charge  Rounding  Catch-up  Disposed  Remaining
       lathe  FY2018  closed     0.00  100.00   33.33      0.00      0.00      0.00      66.67
@@ -74,7 +147,7 @@ test "a schedule has the old closed figures, and then the new ones" with scenari
 }
 
 test "the schedule follows the client's own calendar" with scenarios {
-  with_client(() => {
+  with_client(workshop, () => {
     calendar = "--periods 4-4-5 --year-end 06-30 --week-end sunday"
     expect run_command("adopt c {calendar} --through 2018-05-20").exit_code == 0
     expect report("schedule c --asset lathe --by period")[..3] == [
@@ -93,7 +166,7 @@ test "a year may end on any day, and weeks end on Saturday unless you say" with 
     ("yearly --year-end 02-29", "2019-02-28", "2020-02-29"),
     ("4-4-5 --year-end 06-30", "2018-05-19", "2018-06-30"),
   )
-  with_client(() => {
+  with_client(workshop, () => {
     expect run_command("adopt c --periods {calendar} --through {last_day}").exit_code == 0
     lines = report("schedule c --asset lathe --by period")
     expect lines[0].starts_with("lathe {last_day} closed ")
@@ -102,21 +175,21 @@ test "a year may end on any day, and weeks end on Saturday unless you say" with 
 }
 
 test "adopting needs the exact end of a past period, and happens once" with scenarios {
-  with_client(() => {
+  with_client(workshop, () => {
     expect run_command(each("schedule c", "close c --through 2019-12-31")) == refused(
       "that folder has no closed.json: restore it, or for a new client run `handover adopt`"
     )
-    expect run_command(adopt.replace("2019-12-31", "2019-12-30"))
+    expect run_command(workshop.adopt().replace("2019-12-31", "2019-12-30"))
       == refused("2019-12-30 doesn't end a period: it's in 2019-01-01 to 2019-12-31")
-    expect run_command(adopt.replace("2019", "2919"))
+    expect run_command(workshop.adopt().replace("2019", "2919"))
       == refused("2919-12-31 is in the future, so it can't be closed yet")
-    expect run_command(adopt.replace("2019", "0219"))
+    expect run_command(workshop.adopt().replace("2019", "0219"))
       == refused("the old module knows only the financial years 1000 to 9999")
     expect read_file("c/closed.json") is none
 
-    expect run_command(adopt).exit_code == 0
+    expect run_command(workshop.adopt()).exit_code == 0
     saved = read_file("c/closed.json")
-    expect run_command(adopt.replace("2019", "2018"))
+    expect run_command(workshop.adopt().replace("2019", "2018"))
       == refused("this client has already been adopted, and its closed figures stand")
     expect read_file("c/closed.json") == saved
   })
@@ -129,8 +202,8 @@ test "a value that doesn't fit its option is a wrong command line" with scenario
     ("--year-end", "12-31", "02-30"),
     ("--year-end", "12-31", "2019-12-31"),
   )
-  with_client(() => {
-    result = run_command(adopt.replace("{option} {good}", "{option} {bad}"))
+  with_client(workshop, () => {
+    result = run_command(workshop.adopt().replace("{option} {good}", "{option} {bad}"))
     expect (result.exit_code, result.stdout) == (2, "")
     expect result.stderr.starts_with("handover: {option}")
     expect result.stderr.contains("a month and a day, such as 06-30") == (option == "--year-end")
@@ -139,10 +212,10 @@ test "a value that doesn't fit its option is a wrong command line" with scenario
 }
 
 test "a mistake in the client's files is reported, and no figures are printed" with scenarios {
-  with_adopted_client(() => {
+  with_adopted(workshop, () => {
     expect run_command("schedule c --asset car") == refused("car isn't in assets.csv")
 
-    write_file("c/assets.csv", assets.replace("lathe", "lath"))
+    write_file("c/assets.csv", workshop.assets.replace("lathe", "lath"))
     expect run_command("schedule c")
       == refused("lathe has closed figures, so it has to stay in assets.csv")
 
@@ -158,7 +231,7 @@ test "a mistake in the client's files is reported, and no figures are printed" w
 }
 
 test "a closed figure that was edited is refused, even if it still adds up" with scenarios {
-  with_adopted_client(() => {
+  with_adopted(workshop, () => {
     saved = read_file("c/closed.json") else panic("it was adopted")
     edited = saved.replace("33.33", "93.33").replace("66.67", "6.67")
     write_file("c/closed.json", edited)
@@ -170,7 +243,7 @@ test "a closed figure that was edited is refused, even if it still adds up" with
 }
 
 test "closed.json is refused if any digit changes, or any field is lost" with scenarios {
-  with_adopted_client(() => {
+  with_adopted(workshop, () => {
     if each(false, true) {
       expect run_command("close c --through 2020-12-31 --accept").exit_code == 0
     }
@@ -204,7 +277,7 @@ const books_with_checksum =
     + "}"
 
 test "closed.json is read with or without a checksum, and a close gives it one" with scenarios {
-  with_client(() => {
+  with_client(workshop, () => {
     write_file(
       "c/closed.json",
       each(books_without_checksum.bytes, books_with_checksum.bytes) + each("", "\r\n"),
@@ -218,7 +291,7 @@ test "closed.json is read with or without a checksum, and a close gives it one" 
 }
 
 test "an event with no headings above it isn't passed over" with scenarios {
-  with_adopted_client(() => {
+  with_adopted(workshop, () => {
     write_file("c/events.csv", "van,2020-06-01,improvement,2400.00,,\n")
     expect run_command("close c --through 2020-12-31 --accept")
       == refused("events.csv: line 1: the headings have to include asset, date, event")
@@ -226,9 +299,9 @@ test "an event with no headings above it isn't passed over" with scenarios {
 }
 
 test "a client isn't adopted from an assets.csv that has no headings" with scenarios {
-  with_client(() => {
+  with_client(workshop, () => {
     write_file("c/assets.csv", each("lathe,2018-05-01,100.00,0.00,36,equal,\n", ""))
-    expect run_command(adopt) == refused(
+    expect run_command(workshop.adopt()) == refused(
       "assets.csv: line 1: the headings have to include "
         + "asset, in_service, cost, final_value, life_months, method"
     )
@@ -237,27 +310,27 @@ test "a client isn't adopted from an assets.csv that has no headings" with scena
 }
 
 test "an id can't run as a formula in a spreadsheet" with scenarios {
-  with_client(() => {
-    write_file("c/assets.csv", assets.replace("lathe", "=1+1"))
-    expect run_command(adopt).exit_code == 0
+  with_client(workshop, () => {
+    write_file("c/assets.csv", workshop.assets.replace("lathe", "=1+1"))
+    expect run_command(workshop.adopt()).exit_code == 0
     expect report("schedule c")[0].starts_with("'=1+1 ")
   })
 }
 
 test "CSV that isn't all ASCII begins with a byte-order mark" with scenarios {
-  with_client(() => {
-    write_file("c/assets.csv", assets.replace("lathe", "fräse"))
-    expect run_command(adopt).exit_code == 0
+  with_client(workshop, () => {
+    write_file("c/assets.csv", workshop.assets.replace("lathe", "fräse"))
+    expect run_command(workshop.adopt()).exit_code == 0
     expect run_command("schedule c --csv").stdout.starts_with("\u{feff}Asset,")
   })
 }
 
 test "a comparison matches in the closed years, and shows where the schedules part" with scenarios {
-  with_adopted_client(() => {
+  with_adopted(workshop, () => {
     write_file("c/events.csv", "{no_events}van,2019-06-01,revised_life,,24,\n")
     write_file(
       "c/assets.csv",
-      assets.replace("100.00", "130.00") + "desk,2020-01-01,50,0,12,equal,\n",
+      workshop.assets.replace("100.00", "130.00") + "desk,2020-01-01,50,0,12,equal,\n",
     )
     expect report("compare c") == [
       "lathe FY2018 closed 33.33 33.33 0.00 66.67 66.67",
@@ -275,7 +348,7 @@ test "a comparison matches in the closed years, and shows where the schedules pa
 }
 
 test "old rounding is proposed apart from what was entered late" with scenarios {
-  with_adopted_client(() => {
+  with_adopted(workshop, () => {
     expect report("adjustments c") == ["lathe 2020-12-31  0.00 0.01 0.00 0.00 -0.01 0.00 0.00"]
 
     write_file(
@@ -293,7 +366,7 @@ test "old rounding is proposed apart from what was entered late" with scenarios 
 }
 
 test "closing books the adjustments once, and only if they're accepted" with scenarios {
-  with_adopted_client(() => {
+  with_adopted(workshop, () => {
     proposed = run_command("adjustments c").stdout
     expect run_command("close c --through 2020-12-31") == refused(
       "closing would book adjustments: see `handover adjustments`, and then add --accept"
@@ -312,11 +385,11 @@ test "closing books the adjustments once, and only if they're accepted" with sce
 }
 
 test "what's entered after a close can't reach the closed figures" with scenarios {
-  with_adopted_client(() => {
+  with_adopted(workshop, () => {
     expect run_command("close c --through 2020-12-31 --accept").exit_code == 0
     before = report("schedule c --asset lathe")
 
-    write_file("c/assets.csv", assets.replace("100.00,0.00", "100.00,20.00"))
+    write_file("c/assets.csv", workshop.assets.replace("100.00,0.00", "100.00,20.00"))
     write_file("c/events.csv", "{no_events}lathe,2018-06-01,revised_life,,48,\n")
     expect report("schedule c --asset lathe")
       == before + ["lathe FY2021 open 0.00 0.00 20.00 0.00 -40.00 0.00 20.00"]
@@ -324,7 +397,7 @@ test "what's entered after a close can't reach the closed figures" with scenario
 }
 
 test "closing several periods fixes the figures that were shown for all of them" with scenarios {
-  with_adopted_client(() => {
+  with_adopted(workshop, () => {
     shown = report("schedule c --asset van")
     expect run_command("close c --through 2021-12-31 --accept").exit_code == 0
 
@@ -338,7 +411,7 @@ test "closing several periods fixes the figures that were shown for all of them"
 const sales = "asset,date,event,share,proceeds\n"
 
 fn classed(lathe: Str, van: Str) -> Text {
-  assets
+  workshop.assets
     .replace("rate", "rate,class")
     .replace("equal,", "equal,,{lathe}")
     .replace("40%", "40%,{van}")
@@ -358,7 +431,7 @@ test "a class, cost removed or proceeds needs --accept, and isn't in the schedul
       " 0.00 0.00 0.00 0.00 0.00 0.00 -5.00",
     ),
   )
-  with_adopted_client(() => {
+  with_adopted(workshop, () => {
     write_file("c/events.csv", "{sales}lathe,2022-01-01,disposal,25%,5\n")
     expect run_command("close c --through 2023-12-31 --accept").exit_code == 0
     shown = (report("schedule c"), report("compare c"))
@@ -374,7 +447,7 @@ test "a class, cost removed or proceeds needs --accept, and isn't in the schedul
 }
 
 test "an earlier version's books take classes and proceeds with no adjustment" with scenarios {
-  with_client(() => {
+  with_client(workshop, () => {
     write_file("c/closed.json", books_with_checksum)
     write_file("c/assets.csv", classed("Plant", ""))
     write_file("c/events.csv", "{sales}lathe,2018-06-01,disposal,1 of 99999,5\n")
@@ -382,51 +455,20 @@ test "an earlier version's books take classes and proceeds with no adjustment" w
       == CommandResult { stdout: "No adjustments are needed.\nClosed through 2019-12-31.\n" }
     expect report("adjustments c").is_empty()
 
-    write_file("c/assets.csv", assets)
+    write_file("c/assets.csv", workshop.assets)
     write_file("c/events.csv", no_events)
     expect report("adjustments c") == ["lathe 2020-12-31 Plant 0.00 0.00 0.00 0.00 0.00 0.00 -5.00"]
   })
 }
 
-const shop_assets = """
-  asset,in_service,cost,final_value,life_months,method,rate,class
-  van,2024-01-10,24000.00,0.00,48,equal,,Vehicles
-  laptops,2025-01-20,5000.00,300.00,36,equal,,Office
-  desk,2024-01-01,1200.00,0.00,60,equal,,Office
-  tills,2021-05-03,1200.01,0.00,3,equal,,
-  press,2026-01-05,12000.00,0.00,60,equal,,Office
-
-  """
-
-const shop_events = """
-  asset,date,event,amount,life_months,share,proceeds
-  van,2026-02-15,disposal,,,100%,13000.00
-  laptops,2025-08-01,disposal,,,1 of 3,900.00
-  desk,2025-05-01,disposal,,,100%,500.00
-  tills,2026-03-01,disposal,,,1 of 2,
-  press,2026-05-20,improvement,1900.00,,,
-
-  """
-
-// A client with several classes, and with disposals on both sides of the handover.
-fn with_shop(scene: fn()) {
-  with_client(() => {
-    write_file("c/assets.csv", shop_assets)
-    write_file("c/events.csv", shop_events)
-    expect output("adopt c --periods quarterly --year-end 12-31 --through 2025-12-31")
-      == "Closed through 2025-12-31 with the old module's figures.\n"
-    scene()
-  })
-}
-
 // The press moves to another class, and the van brought in less.
 fn correct_shop() {
-  write_file("c/assets.csv", shop_assets.trim_suffix("Office\n") + "Plant\n")
-  write_file("c/events.csv", shop_events.replace("13000.00", "11500.00"))
+  write_file("c/assets.csv", shop.assets.trim_suffix("Office\n") + "Plant\n")
+  write_file("c/events.csv", shop.events.replace("13000.00", "11500.00"))
 }
 
 test "the list of adjustments has transfers, cost removed and proceeds" with scenarios {
-  with_shop(() => {
+  with_adopted(shop, () => {
     expect output("close c --through 2026-03-31 --accept") == """
       Asset    Period      Old class  Cost  Rounding  Catch-up  Disposed  Remaining  Cost removed  Proceeds
       laptops  2026-03-31             0.00     -0.01   -261.12  1,405.56  -1,144.43      1,666.67    900.00
@@ -446,7 +488,7 @@ test "the list of adjustments has transfers, cost removed and proceeds" with sce
 }
 
 test "balances are as they were closed, and then as they're corrected" with scenarios {
-  with_shop(() => {
+  with_adopted(shop, () => {
     adopted = output("balances c --through 2025-12-31")
     expect adopted == """
       Class          Cost  Accumulated depreciation  Remaining
@@ -473,7 +515,7 @@ test "balances are as they were closed, and then as they're corrected" with scen
 }
 
 test "balances need the end of a period, however early or late" with scenarios {
-  with_adopted_client(() => {
+  with_adopted(workshop, () => {
     expect run_command("balances c --through 2019-12-30")
       == refused("2019-12-30 doesn't end a period: it's in 2019-01-01 to 2019-12-31")
     expect report("balances c --through 9999-12-31") == ["General 10100.00 9100.00 1000.00"]
@@ -488,7 +530,7 @@ test "balances need the end of a period, however early or late" with scenarios {
 
 test "classes match exactly, and sort by character code" with scenarios {
   (first, second) = each(("Plant", "plant"), ("Z", "a"), ("10", "9"), ("z", "É"))
-  with_adopted_client(() => {
+  with_adopted(workshop, () => {
     write_file("c/assets.csv", classed(second, first))
     expect report("balances c --through 2020-12-31")
       == ["{first} 10000.00 6400.00 3600.00", "{second} 100.00 100.00 0.00"]
@@ -499,7 +541,7 @@ const close_first = "an earlier version closed these books, so close another per
   + "but the periods that you close then will have no journal, and have to be posted by hand"
 
 test "an earlier version's books have balances from the end of their next close" with scenarios {
-  with_client(() => {
+  with_client(workshop, () => {
     write_file("c/closed.json", books_with_checksum)
     _ = output("close c --through 2018-12-31")
     expect run_command("balances c --through 2020-12-31") == refused(close_first)
@@ -513,7 +555,7 @@ test "an earlier version's books have balances from the end of their next close"
 }
 
 test "an asset's journal has its sale, and the gain on it" with scenarios {
-  with_shop(() => {
+  with_adopted(shop, () => {
     journal = "journal c --from 2026-01-01 --through 2026-12-31 --asset"
     expect output("{journal} van", open: "2026-03-31") == """
       Period      Entry      Class     Account                       Debit     Credit
@@ -529,7 +571,7 @@ test "an asset's journal has its sale, and the gain on it" with scenarios {
 }
 
 test "a closed period's journal stands, and the next one has the corrections" with scenarios {
-  with_shop(() => {
+  with_adopted(shop, () => {
     first_quarter = "journal c --from 2026-03-31 --through 2026-03-31"
     shown = output(first_quarter, open: "2026-03-31")
     _ = output("close c --through 2026-03-31 --accept")
@@ -575,7 +617,7 @@ fn already_posted(last_day: Str) -> CommandResult {
 }
 
 test "a journal has the periods that end between its dates, unless they're posted" with scenarios {
-  with_shop(() => {
+  with_adopted(shop, () => {
     for dates in ["2025-12-31 --through 2026-03-31", "2001-01-01 --through 2001-03-31"] {
       expect run_command("journal c --from {dates}") == already_posted("2025-12-31")
     }
@@ -602,7 +644,7 @@ test "a journal has the periods that end between its dates, unless they're poste
 }
 
 test "an earlier version's books have journals after their next close" with scenarios {
-  with_client(() => {
+  with_client(workshop, () => {
     write_file("c/closed.json", books_with_checksum)
     journal = "journal c --through 2021-12-31 --from"
     expect run_command("{journal} 2021-01-01") == refused(close_first)
@@ -620,10 +662,10 @@ test "an earlier version's books have journals after their next close" with scen
 
 test "a spreadsheet can't run a class as a formula, or change it as a number" with scenarios {
   class = each("=1+1", "0100")
-  with_client(() => {
+  with_client(workshop, () => {
     write_file("c/assets.csv", classed(class, ""))
-    _ = output(adopt)
-    write_file("c/assets.csv", assets)
+    _ = output(workshop.adopt())
+    write_file("c/assets.csv", workshop.assets)
     expect report("balances c --through 2019-12-31")[0] == "'{class} 100.00 66.66 33.34"
     expect report("adjustments c")[0].starts_with("lathe 2020-12-31 '{class} ")
     expect report("journal c --from 2020-01-01 --through 2020-12-31", open: "2020-12-31")[0]
@@ -631,41 +673,8 @@ test "a spreadsheet can't run a class as a formula, or change it as a number" wi
   })
 }
 
-const reviewed_assets = """
-  asset,in_service,cost,final_value,life_months,method,rate,class
-  van,2024-01-10,24000.00,4000.00,48,equal,,Vehicles
-  laptops,2025-01-20,5000.00,300.00,36,equal,,Office
-  tills,2024-01-03,1200.00,200.00,12,equal,,Office
-  oven,2025-01-06,9000.00,500.00,48,declining,30.0%,Plant
-  racks,2026-01-05,10000.00,1000.00,18,equal,,Plant
-
-  """
-
-const reviewed_events = """
-  asset,date,event,amount,life_months,share,proceeds
-  van,2026-02-15,revised_final_value,6000.00,,,
-  laptops,2025-08-01,revised_final_value,0.00,,,
-  tills,2026-05-10,revised_final_value,50.00,,,
-  oven,2026-01-01,revised_final_value,4500.00,,,
-  racks,2026-04-20,revised_final_value,2000.01,,,
-  racks,2026-04-20,disposal,,,1 of 4,1500.00
-  racks,2026-10-01,disposal,,,1 of 2,
-
-  """
-
-// A client that has revised its final values, on both sides of the handover.
-fn with_reviewed_client(scene: fn()) {
-  with_client(() => {
-    write_file("c/assets.csv", reviewed_assets)
-    write_file("c/events.csv", reviewed_events)
-    expect output("adopt c --periods quarterly --year-end 12-31 --through 2025-12-31")
-      == "Closed through 2025-12-31 with the old module's figures.\n"
-    scene()
-  })
-}
-
 test "a revised final value changes the charges from then on, and not the old ones" with scenarios {
-  with_reviewed_client(() => {
+  with_adopted(bakery, () => {
     expect output("schedule c") == """
       Asset    Period  Status    Opening      Added    Charge  Rounding  Catch-up  Disposed  Remaining
       van      FY2024  closed       0.00  24,000.00  5,000.00      0.00      0.00      0.00  19,000.00
@@ -706,7 +715,7 @@ test "a revised final value changes the charges from then on, and not the old on
 }
 
 test "a revision in a closed period is caught up, and a later one replaces it" with scenarios {
-  with_reviewed_client(() => {
+  with_adopted(bakery, () => {
     expect output("close c --through 2026-03-31 --accept") == """
       Asset    Period      Old class  Cost  Rounding  Catch-up  Disposed  Remaining  Cost removed  Proceeds
       laptops  2026-03-31             0.00     -0.01     59.99      0.00     -59.98          0.00      0.00
@@ -724,7 +733,7 @@ test "a revision in a closed period is caught up, and a later one replaces it" w
 
       """
 
-    events = reviewed_events + "van,2027-01-01,revised_final_value,3000.00,,,\n"
+    events = bakery.events + "van,2027-01-01,revised_final_value,3000.00,,,\n"
     write_file("c/events.csv", events)
     expect output("schedule c --asset van") == """
       Asset  Period  Status         Opening      Added    Charge  Rounding  Catch-up  Disposed  Remaining
@@ -749,10 +758,10 @@ test "a final value above the value remaining stops every command" with scenario
     "close c --through 2020-12-31 --accept",
     "journal c --from 2020-01-01 --through 2020-12-31",
     "balances c --through 2020-12-31",
-    adopt,
+    workshop.adopt(),
   )
-  with_client(() => {
-    if command != adopt { _ = output(adopt) }
+  with_client(workshop, () => {
+    if command != workshop.adopt() { _ = output(workshop.adopt()) }
     saved = read_file("c/closed.json")
     write_file("c/events.csv", "{no_events}van,2020-06-01,revised_final_value,6000.01,,\n")
     expect run_command(command) == refused(
@@ -765,7 +774,7 @@ test "a final value above the value remaining stops every command" with scenario
 }
 
 test "a final value that's raised to the value remaining adds no line" with scenarios {
-  with_adopted_client(() => {
+  with_adopted(workshop, () => {
     write_file("c/events.csv", "{no_events}van,2020-06-01,revised_final_value,6000,,\n")
     first_year = "van FY2019 closed 0.00 10000.00 4000.00 0.00 0.00 0.00 6000.00"
     expect report("schedule c --asset van") == [first_year]
@@ -775,27 +784,10 @@ test "a final value that's raised to the value remaining adds no line" with scen
   })
 }
 
-const van_assets = """
-  asset,in_service,cost,final_value,life_months,method,rate,class
-  van,2023-01-01,10000,4000,48,equal,,Vehicles
-
-  """
-
-const adopt_van = "adopt c --periods yearly --year-end 12-31 --through 2024-12-31"
-
-// A client with one van, which opens 2025 at 7,000.00.
-fn with_van(scene: fn()) {
-  with_client(() => {
-    write_file("c/assets.csv", van_assets.replace(",class", ", class "))
-    expect output(adopt_van) == "Closed through 2024-12-31 with the old module's figures.\n"
-    scene()
-  })
-}
-
 const van_sold = "{sales}van,2025-03-01,disposal,100%,8000\n"
 
 test "a sale isn't closed without the proceeds that are under `Proceeds`" with scenarios {
-  with_van(() => {
+  with_adopted(courier, () => {
     saved = read_file("c/closed.json")
     write_file("c/events.csv", van_sold.replace("proceeds", "Proceeds"))
     expect run_command("close c --through 2025-12-31") == refused(
@@ -806,18 +798,25 @@ test "a sale isn't closed without the proceeds that are under `Proceeds`" with s
 }
 
 test "a client isn't adopted without the classes that are under `Class`" with scenarios {
-  with_client(() => {
-    write_file("c/assets.csv", van_assets.replace("class", "Class"))
-    expect run_command(adopt_van)
+  with_client(courier, () => {
+    write_file("c/assets.csv", courier.assets.replace("class", "Class"))
+    expect run_command(courier.adopt())
       == refused("assets.csv: line 1: heading 8 should be class, with no capitals or white space")
     expect read_file("c/closed.json") is none
+  })
+}
+
+test "a heading may have plain spaces around it" with scenarios {
+  padded = SampleClient { ..courier, assets: courier.assets.replace(",class", ", class ") }
+  with_adopted(padded, () => {
+    expect report("balances c --through 2024-12-31") == ["Vehicles 10000.00 3000.00 7000.00"]
   })
 }
 
 const journal_2025 = "journal c --from 2025-01-01 --through 2025-12-31"
 
 test "a journal has a warning until its period is closed" with scenarios {
-  with_van(() => {
+  with_adopted(courier, () => {
     write_file("c/events.csv", van_sold)
     stdout = """
       Period      Entry      Class     Account                       Debit     Credit
@@ -864,14 +863,13 @@ test "a journal names its first open period, and one with no warning never chang
     + (if as_csv { " --csv" } else { "" })
     + (if is_for_one_asset { " --asset van" } else { "" })
   first_open = quarter_ends[closed + 1..].first_where(last_day => from <= last_day <= through)
-  with_client(() => {
-    write_file("c/assets.csv", van_assets)
-    _ = output(adopt_van.replace("yearly", "quarterly"))
+  with_client(courier, () => {
+    _ = output(courier.adopt().replace("yearly", "quarterly"))
     _ = output("close c --through {quarter_ends[closed]}")
     shown = run_command(journal)
     expect (shown.exit_code, shown.stderr) == (0, warning(first_open))
 
-    write_file("c/assets.csv", van_assets.replace("10000,4000,48", "12000,1000,60"))
+    write_file("c/assets.csv", courier.assets.replace("10000,4000,48", "12000,1000,60"))
     _ = output("close c --through 2026-12-31 --accept")
     if shown.stderr.is_empty() { expect run_command(journal) == shown }
   })
@@ -900,8 +898,7 @@ fn no_journal_through(last_day: Str) -> CommandResult {
 }
 
 test "a period that was closed with no journal isn't called posted" with scenarios {
-  with_client(() => {
-    write_file("c/assets.csv", van_assets)
+  with_client(courier, () => {
     write_file("c/closed.json", van_books_from_before_journals)
     expect run_command(journal_2025) == no_journal_through("2025-12-31")
   })
@@ -917,11 +914,11 @@ test "a period has a journal, or `adopt` closed it, or I'm told to post it by ha
 ) with scenarios {
   (from, through) = (min(a, b), max(a, b))
   journal = "journal c --from {from}-01-01 --through {through}-12-31"
-  with_client(() => {
+  with_client(workshop, () => {
     if is_from_before_journals {
       write_file("c/closed.json", books_with_checksum)
     } else {
-      _ = output(adopt.replace("2019", "2018"))
+      _ = output(workshop.adopt().replace("2019", "2018"))
     }
 
     var first_close: Year? = none
@@ -963,7 +960,7 @@ test "the amount in a refusal stops the charges, even if a disposal follows" wit
     ),
   )
   events = "{no_events}van,2025-03-01,revised_final_value,AMOUNT,,\n{later_events}\n"
-  with_van(() => {
+  with_adopted(courier, () => {
     write_file("c/events.csv", events.replace("AMOUNT", entered))
     expect run_command("schedule c") == refused(
       "events.csv: line 2: the final value of van would be {problem} remaining "
@@ -979,8 +976,8 @@ test "the amount in a refusal stops the charges, even if a disposal follows" wit
 }
 
 test "a 4-4-5 year that ends around New Year is named for most of its days" with scenarios {
-  with_client(() => {
-    write_file("c/assets.csv", van_assets + "oven,2021-01-03,2400,0,24,equal,,Plant\n")
+  with_client(courier, () => {
+    write_file("c/assets.csv", courier.assets + "oven,2021-01-03,2400,0,24,equal,,Plant\n")
     expect output("adopt c --periods 4-4-5 --year-end 01-03 --through 2024-12-28")
       == "Closed through 2024-12-28 with the old module's figures.\n"
     expect output("schedule c") == """
@@ -1002,7 +999,7 @@ test "a 4-4-5 year that ends around New Year is named for most of its days" with
 
 // The simulated clock starts on 2027-03-01, just after 09:00 UTC.
 test "a period can be closed on its last day, and not the day before" with scenarios {
-  with_client(() => {
+  with_client(workshop, () => {
     expect run_command("adopt c --periods yearly --year-end 03-02 --through 2026-03-02").exit_code
       == 0
     close = "close c --through 2027-03-02 --accept"
@@ -1014,7 +1011,7 @@ test "a period can be closed on its last day, and not the day before" with scena
 }
 
 test "a close whose output is lost exits with 3, and stands" with scenarios {
-  with_adopted_client(() => {
+  with_adopted(workshop, () => {
     process = start_command("close c --through 2020-12-31 --accept", has_piped_output: true)
     process.close_output()
     expect process.wait_for_exit(10s) == 3
@@ -1025,22 +1022,31 @@ test "a close whose output is lost exits with 3, and stands" with scenarios {
 const reads: List<Text> = ["schedule c"]
 
 test "whatever fails, the books are adopted in full or not at all" with scenarios {
-  with_client(() => check_all_or_nothing(adopt, reads: reads))
+  with_client(workshop, () => check_all_or_nothing(workshop.adopt(), reads: reads))
 }
 
 test "whatever fails, a close happens in full or not at all" with scenarios {
-  with_adopted_client(
-    () => check_all_or_nothing("close c --through 2020-12-31 --accept", reads: reads)
+  with_adopted(
+    workshop,
+    () => check_all_or_nothing("close c --through 2020-12-31 --accept", reads: reads),
   )
 }
 
 test "of two adoptions at once, one stands" with scenarios {
-  with_client(() => check_concurrent(adopt, adopt.replace("2019", "2018"), reads: reads))
+  with_client(
+    workshop,
+    () => check_concurrent(
+      workshop.adopt(),
+      workshop.adopt().replace("2019", "2018"),
+      reads: reads,
+    ),
+  )
 }
 
 test "two commands at once act as if one ran after the other" with scenarios {
   commands = ["close c --through 2020-12-31 --accept", "close c --through 2021-12-31", "schedule c"]
-  with_adopted_client(
-    () => check_concurrent(commands[each(0..3)], commands[each(0..2)], reads: reads)
+  with_adopted(
+    workshop,
+    () => check_concurrent(commands[each(0..3)], commands[each(0..2)], reads: reads),
   )
 }
