@@ -2,10 +2,16 @@
 import server/scenarios { write_file }
 
 // A client's two files, which go in the folder c, and the periods that it's adopted with.
-pub data SampleClient { assets: Text, events: Text = no_events, periods: Text, through: Text }
+pub data SampleClient {
+  assets: Text,
+  events: Text = no_events,
+  periods: Text,
+  year_end: Text = "12-31",
+  through: Text,
+}
 
 pub fn SampleClient.adopt(self) -> Text {
-  "adopt c --periods {@periods} --year-end 12-31 --through {@through}"
+  "adopt c --periods {@periods} --year-end {@year_end} --through {@through}"
 }
 
 // Two sets of headings for events.csv.
@@ -100,3 +106,22 @@ pub const courier = SampleClient {
 }
 
 pub const van_sold = "{sales}van,2025-03-01,disposal,100%,8000\n"
+
+// Its year ends inside a month, and it has an id and a class that look like numbers.
+pub const pottery = SampleClient {
+  assets: """
+    asset,in_service,cost,final_value,life_months,method,rate,class
+    007,2024-04-06,10000.00,1000.00,42,equal,,0150
+    kiln,2024-10-05,6000.00,0.00,24,declining,40.0%,Plant
+
+    """,
+  events: """
+    asset,date,event,amount,life_months,share,proceeds
+    007,2025-04-06,disposal,,,1 of 4,2000.00
+    kiln,2025-01-06,improvement,900.00,,,
+
+    """,
+  periods: "monthly",
+  year_end: "04-05",
+  through: "2025-04-05",
+}

@@ -1,7 +1,7 @@
 // Proposing adjustments, and closing the periods that book them.
 import server/scenarios { CommandResult, read_file, run_command, wait, write_file }
 import ../main { output, refused, report, with_adopted, with_client }
-import ./clients { classed, correct_shop, no_events, sales, shop, workshop }
+import ./clients { classed, correct_shop, no_events, pottery, sales, shop, workshop }
 
 test "old rounding is proposed apart from what was entered late" with scenarios {
   with_adopted(workshop, () => {
@@ -85,6 +85,16 @@ test "closing books the adjustments once, and only if they're accepted" with sce
     expect run_command("close c --through 2019-12-31")
       == CommandResult { stdout: "2019-12-31 was already closed, so nothing changed.\n" }
     expect run_command("close c --through 2921-12-31").exit_code == 1
+    expect read_file("c/closed.json") == saved
+  })
+}
+
+test "a close that needs --accept prints and saves nothing without it" with scenarios {
+  with_adopted(pottery, () => {
+    saved = read_file("c/closed.json")
+    expect run_command("close c --through 2025-05-05") == refused(
+      "closing would book adjustments: see `handover adjustments`, and then add --accept"
+    )
     expect read_file("c/closed.json") == saved
   })
 }

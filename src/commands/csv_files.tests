@@ -2,7 +2,7 @@
 import server/scenarios { read_file, run_command, write_file }
 import ../checksum
 import ../main { output, refused, report, with_adopted, with_client }
-import ./clients { SampleClient, classed, courier, no_events, van_sold, workshop }
+import ./clients { SampleClient, classed, courier, no_events, pottery, van_sold, workshop }
 
 test "a mistake in the client's files is reported, and no figures are printed" with scenarios {
   with_adopted(workshop, () => {
@@ -87,6 +87,30 @@ test "a spreadsheet can't run a class as a formula, or change it as a number" wi
     expect report("adjustments c")[0].starts_with("lathe 2020-12-31 '{class} ")
     expect report("journal c --from 2020-01-01 --through 2020-12-31", open: "2020-12-31")[0]
       == "2020-12-31 transfer '{class} Cost 0.00 100.00"
+  })
+}
+
+test "a CSV line with an apostrophe before its class has every cell in quotes" with scenarios {
+  journal = "journal c --from 2025-04-06 --through 2025-05-05 --csv"
+  with_adopted(pottery, () => {
+    expect output(journal, open: "2025-05-05") == """
+      Period,Entry,Class,Account,Debit,Credit
+      "2025-05-05","adjustment","'0150","Accumulated depreciation","0.05","0.00"
+      "2025-05-05","adjustment","'0150","Depreciation","0.00","0.05"
+      2025-05-05,adjustment,Plant,Cost,900.00,0.00
+      2025-05-05,adjustment,Plant,Accumulated depreciation,0.00,135.00
+      2025-05-05,adjustment,Plant,Depreciation,135.00,0.00
+      2025-05-05,adjustment,Plant,Purchases,0.00,900.00
+      "2025-05-05","disposals","'0150","Cost","0.00","2500.00"
+      "2025-05-05","disposals","'0150","Accumulated depreciation","642.86","0.00"
+      "2025-05-05","disposals","'0150","Proceeds","2000.00","0.00"
+      "2025-05-05","disposals","'0150","Gain or loss","0.00","142.86"
+      "2025-05-05","depreciation","'0150","Accumulated depreciation","0.00","160.71"
+      "2025-05-05","depreciation","'0150","Depreciation","160.71","0.00"
+      2025-05-05,depreciation,Plant,Accumulated depreciation,0.00,295.00
+      2025-05-05,depreciation,Plant,Depreciation,295.00,0.00
+
+      """
   })
 }
 

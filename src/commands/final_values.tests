@@ -1,7 +1,7 @@
 // Revised final values, and the refusal of one that's too high.
 import server/scenarios { read_file, run_command, write_file }
 import ../main { output, refused, report, with_adopted, with_client }
-import ./clients { bakery, courier, no_events, workshop }
+import ./clients { bakery, courier, no_events, pottery, workshop }
 
 test "a revised final value changes the charges from then on, and not the old ones" with scenarios {
   with_adopted(bakery, () => {
@@ -146,5 +146,23 @@ test "the amount in a refusal stops the charges, even if a disposal follows" wit
 
     write_file("c/events.csv", events.replace("AMOUNT", highest))
     expect report("schedule c")[2..] == ["van FY2025 open {line}"]
+  })
+}
+
+test "of two revisions in a period, the later one is blamed, wherever its line is" with scenarios {
+  with_adopted(pottery, () => {
+    write_file(
+      "c/events.csv",
+      pottery.events + """
+        kiln,2025-06-20,revised_final_value,6000.00,,,
+        kiln,2025-06-10,revised_final_value,100.00,,,
+        kiln,2025-07-05,disposal,,,1 of 3,
+        """,
+    )
+    expect run_command("adjustments c") == refused(
+      "events.csv: line 4: the final value of kiln would be 4000.00, "
+        + "which is above the 2950.00 remaining before that period's charge, "
+        + "so enter at most 4425.00"
+    )
   })
 }

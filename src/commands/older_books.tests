@@ -33,6 +33,23 @@ const upgraded_books =
     + `"cost":10000.00,"final_value":4000.00,"life_months":48},"marks":[{"period":2025,`
     + `"holding":{"class":"Vehicles","cost_removed":0.00,"proceeds":0.00}}],"adjustments":[]}}}}`
 
+// The courier through 2024, with some worn-out tills as well, from before `journal`.
+const books_with_tills_before_journal =
+  `{"sha256":"ef8b26d625cb5fdf98a5fae32f744e5acb3640596033e01b7171d0db1bed13af",`
+    + `"books":{"calendar":{"pattern":"yearly","end_month":12,"end_day":31,"week_end":6},`
+    + `"closed_through":2024,"histories":{"van":{"closed":[{"period":2023,`
+    + `"balance":{"cost":10000.00,"charged":1500.00,"disposed":0.00,"remaining":8500.00,`
+    + `"final_value":4000.00},"rounding":0.00,"catch_up":0.00},{"period":2024,`
+    + `"balance":{"cost":10000.00,"charged":3000.00,"disposed":0.00,"remaining":7000.00,`
+    + `"final_value":4000.00},"rounding":0.00,"catch_up":0.00}],"unbooked_rounding":0.00,`
+    + `"old_asset":{"first_period":2023,"cost":10000.00,"final_value":4000.00,"life_months":48}},`
+    + `"tills":{"closed":[{"period":2022,"balance":{"cost":1200.00,"charged":600.00,`
+    + `"disposed":0.00,"remaining":600.00,"final_value":0.00},"rounding":0.00,"catch_up":0.00},`
+    + `{"period":2023,"balance":{"cost":1200.00,"charged":1200.00,"disposed":0.00,`
+    + `"remaining":0.00,"final_value":0.00},"rounding":0.00,"catch_up":0.00}],`
+    + `"unbooked_rounding":0.00,"old_asset":{"first_period":2022,"cost":1200.00,`
+    + `"final_value":0.00,"life_months":24}}}}}`
+
 const close_first = "an earlier version closed these books, so close another period first, "
   + "but the periods that you close then will have no journal, and have to be posted by hand"
 
@@ -83,6 +100,28 @@ test "books from before `journal` have balances from the end of their next close
     expect run_command("balances c --through 2019-12-31")
       == refused("this client's balances start at 2020-12-31")
     expect report("balances c --through 2020-12-31") == ["General 10100.00 6500.00 3600.00"]
+  })
+}
+
+test "the close that upgrades books takes in a sale from their closed periods" with scenarios {
+  with_client(courier, () => {
+    write_file("c/closed.json", books_with_tills_before_journal)
+    write_file("c/assets.csv", courier.assets + "tills,2022-03-01,1200.00,0.00,24,equal,,Office\n")
+    write_file("c/events.csv", "{sales}tills,2024-06-01,disposal,1 of 4,50.00\n")
+    expect run_command("balances c --through 2024-12-31") == refused(close_first)
+    expect output("close c --through 2025-12-31")
+      == "No adjustments are needed.\nClosed through 2025-12-31.\n"
+    expect output("balances c --through 2025-12-31") == """
+      Class          Cost  Accumulated depreciation  Remaining
+      Office       900.00                    900.00       0.00
+      Vehicles  10,000.00                  4,500.00   5,500.00
+      Total     10,900.00                  5,400.00   5,500.00
+
+      """
+
+    // The checksum stands for every byte that was saved.
+    expect read_file("c/closed.json") is some(saved)
+      and saved.contains("256bb3d01c3f2e18fada7493441ce9022979b4cdb413b5bdc6a6178625efad99")
   })
 }
 

@@ -1,7 +1,7 @@
 // The commands `schedule` and `compare`.
 import server/scenarios { run_command, write_file }
-import ../main { report, with_adopted }
-import ./clients { no_events, workshop }
+import ../main { output, report, with_adopted }
+import ./clients { no_events, pottery, workshop }
 
 test "a schedule has the old closed figures, and then the new ones" with scenarios {
   with_adopted(workshop, () => {
@@ -38,5 +38,16 @@ test "a comparison matches in the closed years, and shows where the schedules pa
     ]
     expect report("compare c --asset van --by asset")
       == ["van 2019-01-01 to 2022-12-31 part closed 9000.00 9000.00 0.00 1000.00 1000.00"]
+  })
+}
+
+test "a comparison by asset spans whole periods, even if they end inside a month" with scenarios {
+  with_adopted(pottery, () => {
+    expect output("compare c --by asset") == """
+      Asset  Period                    Status       Old charge  New charge  Difference  Old remaining  New remaining
+      007    2024-04-06 to 2027-10-05  part closed    9,000.00    7,392.86   -1,607.14       1,000.00         750.00
+      kiln   2024-09-06 to 2026-09-05  part closed    6,000.00    6,900.00      900.00           0.00           0.00
+
+      """
   })
 }
