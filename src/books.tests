@@ -2,21 +2,13 @@ import ./balance { Share, everything }
 import ./depreciation { Event }
 import ./legacy { Pattern }
 import ./money { Money }
-import ./samples { Offset, Sample }
+import ./samples { Offset, Sample, lathe }
 
 fn calendar_of(pattern: Pattern) -> Calendar {
   Calendar { pattern, end_month: 12, end_day: 31, week_end: 6 }
 }
 
 fn only(asset: Asset) -> Register { Map.of_pairs([("lathe", asset)]) }
-
-const lathe = Asset {
-  first_period: 2020,
-  cost: 100,
-  final_value: 0,
-  life_months: 36,
-  declining_rate: none,
-}
 
 test "an adjustment is booked once" {
   var books = Books.adopt(only(lathe), calendar_of(:yearly), 2021)

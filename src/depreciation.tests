@@ -2,7 +2,7 @@ import ./balance
 import ./legacy { OldAsset, Pattern }
 import ./money { Money, max_amount }
 import ./old_schedule
-import ./samples { Sample }
+import ./samples { Sample, half }
 import ./schedule { balance_at }
 
 fn asset(cost: Amount, life_months: LifeMonths) -> Asset {
@@ -92,8 +92,6 @@ test "declining charges stop at a higher final value, and start again for a lowe
   expect charges(van.after(2023, :revised_final_value(2000)))
     == "4000.00 1000.00 0.00 2000.00 1000.00"
 }
-
-const half = Share { part: 1, whole: 2 }
 
 test "a later disposal shrinks a revised final value, even in the same period" {
   revised = asset(1000, 48).after(2021, :revised_final_value(300))

@@ -1,13 +1,6 @@
 import ./balance { everything }
 import ./depreciation { Event }
-
-const lathe = Asset {
-  first_period: 2020,
-  cost: 100,
-  final_value: 0,
-  life_months: 36,
-  declining_rate: none,
-}
+import ./samples { lathe }
 
 // Adopts one version of an asset, and then finds the adjustment that another version needs.
 fn adjustment_for(adopted: Asset, now: Asset, closed_through: PeriodId) -> Adjustment {

@@ -1,8 +1,7 @@
 import ./balance { Share, everything }
 import ./depreciation { Change, Event }
 import ./money { max_amount }
-
-const half = Share { part: 1, whole: 2 }
+import ./samples { half }
 
 // The marks of an asset that's worn out by the end of 2020.
 fn marks_of(cost: Amount, changes: [(PeriodId, Change)]) -> List<Mark> {

@@ -1,4 +1,4 @@
-import ./samples { Offset, Price, Sevenths }
+import ./samples { Offset, Price, Sevenths, half }
 import ./schedule { balance_at }
 
 const yearly = Calendar { pattern: :yearly, end_month: 12, end_day: 31, week_end: 6 }
@@ -44,12 +44,8 @@ test "within a period the dates decide, and on one day the file's order does" {
     van,2021-06-01,revised_life,,72,
     """
   van = parse(asset_columns + van_row, event_columns + events, yearly)["van"]
-  expect van.events.map(event => event.change) == [
-    :revised_life(84),
-    :improvement(50),
-    :revised_life(72),
-    :disposal(Share { part: 1, whole: 2 }, 0),
-  ]
+  expect van.events.map(event => event.change)
+    == [:revised_life(84), :improvement(50), :revised_life(72), :disposal(half, 0)]
 }
 
 test "land keeps its whole cost, and an event may be on an asset's first day" {
@@ -257,7 +253,6 @@ const half_sold = "van,2021-01-01,disposal,,,1 of 2"
 
 test "a disposal's proceeds are zero or more, and blank means zero" {
   events = "{with_proceeds}{half_sold},12.5\n{half_sold},{each("", " ", "0")}"
-  half = Share { part: 1, whole: 2 }
   expect parse(asset_columns + van_row, events, yearly)["van"].events.map(event => event.change)
     == [:disposal(half, 12.50), :disposal(half, 0)]
   expect problem_with(van_row, "{half_sold},{each("-0.01", "1.001", "free")}", with_proceeds)
@@ -327,15 +322,21 @@ test "a refusal gives the highest amount for the largest figures and the finest 
 
 // There are few dates, so that events often share a day or a year. They're in any order.
 type Date = Int where 0 <= it <= 3
-type Deed = improve(Price) | revalue(Amount) | revise(Offset) | sell(Sevenths) | sell_nearly_all
+
+type Deed =
+  | improvement(Price)
+  | revised_final_value(Amount)
+  | revised_life(years: Offset)
+  | disposal(eighths: Sevenths)
+  | disposal_of_nearly_all
 
 fn event_line(date: Date, deed: Deed) -> Text {
   cells = match deed {
-    :improve(amount) => "improvement,{amount},,"
-    :revalue(amount) => "revised_final_value,{amount},,"
-    :revise(years) => "revised_life,,{12 * years + 1},"
-    :sell(part) => "disposal,,,{part} of 8"
-    :sell_nearly_all => "disposal,,,99.7%"
+    :improvement(amount) => "improvement,{amount},,"
+    :revised_final_value(amount) => "revised_final_value,{amount},,"
+    :revised_life(years) => "revised_life,,{12 * years + 1},"
+    :disposal(part) => "disposal,,,{part} of 8"
+    :disposal_of_nearly_all => "disposal,,,99.7%"
   }
 
   "van,{["2021-01-01", "2021-06-01", "2021-12-31", "2023-06-01"][date]},{cells}"
@@ -354,7 +355,7 @@ test "entering a refusal's amount leaves no charge, and a cent more is refused" 
   is_declining: Bool,
 ) {
   van = if is_declining { van_row } else { van_row.replace("declining,25%", "equal,") }
-  var lines = [event_line(date, :revalue(max_amount))]
+  var lines = [event_line(date, :revised_final_value(max_amount))]
     + others.map(((other_date, deed)) => event_line(other_date, deed))
 
   // Each refusal is followed in turn, on the line that it blames. Its last amount is entered.

@@ -1,14 +1,32 @@
-// Generated assets, small enough that their events often fall in the same period.
+// Assets that several modules' tests share. The generated ones are small enough that their events
+// often fall in the same period.
 import ./balance { Share }
 import ./depreciation { Asset, Change, Event }
 import ./legacy { Pattern }
 import ./money { Money, Rate }
 
+// Three equal charges of 33.33 leave a cent on it.
+pub const lathe = Asset {
+  first_period: 2020,
+  cost: 100,
+  final_value: 0,
+  life_months: 36,
+  declining_rate: none,
+}
+
+pub const half = Share { part: 1, whole: 2 }
+
 pub type Price = Money where 0 <= it <= 1_000_000
 pub type Life = Int where 1 <= it <= 60
 pub type Offset = Int where 0 <= it <= 12
 pub type Sevenths = Int where 1 <= it <= 7
-pub type Step = improve(Price) | revise(Life) | revalue(Price) | sell(Sevenths, proceeds: Price)
+
+// A Change, with small numbers.
+pub type Step =
+  | improvement(Price)
+  | revised_life(Life)
+  | revised_final_value(Price)
+  | disposal(Sevenths, proceeds: Price)
 
 pub table Class | text: Str {
   general       | "General"
@@ -26,8 +44,8 @@ pub data Sample {
   steps: List<(Offset, Step)>,
 }
 
-// The asset once the bookkeeper has lowered each final value that was refused to the value
-// remaining. So many revisions leave nothing to charge.
+// The asset once the bookkeeper has answered each refused final value with the amount that its
+// refusal gives. So many revisions leave nothing to charge.
 pub fn Sample.asset(self, pattern: Pattern, earliest_period: Int = 2020) -> Asset {
   var asset = @as_entered(earliest_period)
   loop {
@@ -36,7 +54,7 @@ pub fn Sample.asset(self, pattern: Pattern, earliest_period: Int = 2020) -> Asse
         event => event.period == refused.period and event.change is :revised_final_value(_)
       ) else panic("only a revision is refused")
       var events = copy asset.events
-      events[at].change = :revised_final_value(refused.remaining)
+      events[at].change = :revised_final_value(refused.highest_amount(asset.events))
       asset = Asset { ..asset, events }
       continue
     }
@@ -62,9 +80,9 @@ pub fn Sample.as_entered(self, earliest_period: Int = 2020) -> Asset {
 
 fn Step.change(self) -> Change {
   match self {
-    :improve(amount) => :improvement(amount)
-    :revise(months) => :revised_life(months)
-    :revalue(amount) => :revised_final_value(amount)
-    :sell(part, proceeds) => :disposal(Share { part, whole: 7 }, proceeds)
+    :improvement(amount) => :improvement(amount)
+    :revised_life(months) => :revised_life(months)
+    :revised_final_value(amount) => :revised_final_value(amount)
+    :disposal(part, proceeds) => :disposal(Share { part, whole: 7 }, proceeds)
   }
 }
