@@ -14,12 +14,21 @@ import ./schedule {
 // The first period that each report can show.
 pub data LedgerStart { balances: PeriodId, journal: PeriodId }
 
+pub type BooksKind =
+  // Their balances go back to the beginning. The periods before their journal starts are the ones
+  // that `adopt` closed, which are posted already.
+  | adopted_with_journal(LedgerStart)
+  // They were last saved by a version that had no `journal`. So they have no marks, and don't say
+  // which periods `adopt` closed.
+  | before_journal
+  // They were from before the journal until a close gave them marks. Their balances start at its
+  // last period, and their journal after it.
+  | upgraded(LedgerStart)
+
 pub type Books {
   pub readonly calendar: Calendar,
   pub readonly closed_through: PeriodId,
-  // This is none for books that an earlier version closed, which have no marks until the next
-  // close.
-  pub readonly ledger_start: LedgerStart? = none,
+  ledger_start: LedgerStart? = none,  // How closed.json records their `kind`.
   histories: Map<Text, History>,
 }
   // Only closed periods are on record.
@@ -43,7 +52,9 @@ pub fn Books.adopt(register: Register, calendar: Calendar, through: PeriodId) ->
   }
 
   claim if succeeds {
-    result.ledger_start is some(start) and start.balances == 0 and start.journal == through + 1
+    result.kind() is :adopted_with_journal(start)
+      and start.balances == 0
+      and start.journal == through + 1
   }
 
   claim if succeeds { result.posted_through() == through }
@@ -78,11 +89,21 @@ pub fn Books.adopt(register: Register, calendar: Calendar, through: PeriodId) ->
   Books { calendar, closed_through: through, ledger_start, histories }
 }
 
-// The last of the periods that `adopt` closed, which are in the ledger already. Books from before
-// there was a journal don't say which those were, and their balances start at a later close.
-pub fn Books.posted_through(self) -> Int? {
-  start = try @ledger_start
-  if start.balances == 0 { start.journal - 1 } else { none }
+// A close never ends in period 0, so only `adopt` starts the balances there.
+pub fn Books.kind(self) -> BooksKind {
+  claim match result {
+    :adopted_with_journal(start) => @ledger_start == start and start.balances == 0
+    :before_journal => @ledger_start is none
+    :upgraded(start) => @ledger_start == start and start.balances > 0
+  }
+
+  start = @ledger_start else return :before_journal
+  if start.balances == 0 { :adopted_with_journal(start) } else { :upgraded(start) }
+}
+
+// The last of the periods that are known to be posted already.
+pub spec fn Books.posted_through(self) -> Int? {
+  if @kind() is :adopted_with_journal(start) { start.journal - 1 } else { none }
 }
 
 const no_history = History {}
@@ -138,7 +159,7 @@ pub spec fn Books.keeps(self, earlier: Books) -> Bool {
         earlier.closed_through,
       ) and @history(id).posts_as(earlier.history(id), earlier.closed_through)
     }
-    and (earlier.ledger_start is none or @ledger_start == earlier.ledger_start)
+    and (earlier.kind() is :before_journal or @kind() == earlier.kind())
     and @posted_through() == earlier.posted_through()
 }
 
@@ -217,12 +238,12 @@ pub fn Books.adjustment(self, id: Str, asset: Asset) -> Adjustment {
   claim result.rounding == (@histories.get(id)?.unbooked_rounding else 0)
 
   // So it is for cost removed and proceeds, and a change of class is listed if it moves any cost.
-  // An earlier version's books have nothing to compare those with.
+  // Books from before the journal have nothing to compare those with.
   spec closed = marked(@history(id).marks, @closed_through)
   spec recalculated = totals(asset.cost.units, asset.events, @closed_through)
   spec moves_cost = closed.class != asset.class
     and standing(rows_on_record(@histories, id), @closed_through).cost != closed.cost_removed
-  claim if @ledger_start is none {
+  claim if @kind() is :before_journal {
     result.cost_removed == 0 and result.proceeds == 0 and result.old_class is none
   } else {
     closed.cost_removed.units + result.cost_removed.units == recalculated.removed
@@ -232,7 +253,7 @@ pub fn Books.adjustment(self, id: Str, asset: Asset) -> Adjustment {
 
   history = @history(id)
   in_schedule = history.adjustment(balance_at(@recalculate(asset), @closed_through))
-  if @ledger_start is none { return in_schedule }
+  if @kind() is :before_journal { return in_schedule }
 
   (booked, due) = (history.booked_holding(), holding_due(asset, @closed_through))
   holds_cost = history.booked().cost != booked.cost_removed
@@ -328,8 +349,8 @@ pub fn Books.close(edit self, register: Register, through: PeriodId) {
     if (old self).ledger(id, asset) returns shown { shown.is_on_record(@history(id), through) }
   }
 
-  claim if old @ledger_start is none {
-    @ledger_start is some(start) and start.balances == through and start.journal == through + 1
+  claim if (old self).kind() is :before_journal {
+    @kind() is :upgraded(start) and start.balances == through and start.journal == through + 1
   }
 
   // An adjustment is booked once: on the same facts, no other is proposed.
@@ -367,7 +388,7 @@ pub fn Books.close(edit self, register: Register, through: PeriodId) {
 
   @histories = histories
   @closed_through = through
-  if @ledger_start is none {
+  if @kind() is :before_journal {
     @ledger_start = LedgerStart { balances: through, journal: through + 1 }
   }
 }

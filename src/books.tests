@@ -61,6 +61,18 @@ test "a change of class is no adjustment if no cost is held" {
   expect books.adjustment("lathe", Asset { ..sold, class: "Plant" }).is_zero()
 }
 
+test "a close upgrades books from before the journal, and no other kind changes" {
+  adopted = Books.adopt(Register(), calendar_of(:yearly), 2020)
+  var books = copy adopted, older = Books { ..adopted, ledger_start: none }
+  expect older.kind() == :before_journal
+  for through in [2021, 2022] {
+    books.close(Register(), through)
+    older.close(Register(), through)
+    expect books.kind() == :adopted_with_journal(LedgerStart { balances: 0, journal: 2021 })
+    expect older.kind() == :upgraded(LedgerStart { balances: 2021, journal: 2022 })
+  }
+}
+
 test "saved books that break a rule aren't read" {
   saved = json.encode(Books.adopt(only(lathe), calendar_of(:yearly), 2021))
   (good, bad) = each(

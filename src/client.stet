@@ -143,9 +143,11 @@ fn plan_close(
 // The first and last of the periods that end on or between two dates. If there are none, the last
 // comes before the first.
 pub fn Client.journal_periods(self, from: time.Date, through: time.Date) -> (PeriodId, PeriodId) {
-  // No period is offered for posting if it's in the ledger already.
+  // No period is offered from before the journal starts. Those that `adopt` closed are posted
+  // already, and in upgraded books they may still have to be posted by hand.
   claim if succeeds {
-    @books.ledger_start is some(begins) and (result.0 > result.1 or result.0 >= begins.journal)
+    @books.kind() is :adopted_with_journal(begins) | :upgraded(begins)
+      and (result.0 > result.1 or result.0 >= begins.journal)
   }
 
   (calendar, start) = (@books.calendar, @ledger_start().journal)
@@ -155,7 +157,7 @@ pub fn Client.journal_periods(self, from: time.Date, through: time.Date) -> (Per
 
   if first <= last and first < start {
     last_day = Legacy.period(calendar, start - 1).last_day
-    message = if @books.posted_through() == start - 1 {
+    message = if @books.kind() is :adopted_with_journal(_) {
       "the periods through {last_day} are already posted, so start after that"
     } else {
       "this client's journals start after {last_day}, "
@@ -195,9 +197,12 @@ pub fn Client.balances_period(self, last_day: time.Date) -> PeriodId {
 }
 
 fn Client.ledger_start(self) -> LedgerStart {
-  @books.ledger_start else fail Refusal {
-    message: "an earlier version closed these books, so close another period first, "
-      + "but the periods that you close then will have no journal, and have to be posted by hand",
+  match @books.kind() {
+    :adopted_with_journal(start) | :upgraded(start) => start
+    :before_journal => fail Refusal {
+      message: "an earlier version closed these books, so close another period first, "
+        + "but the periods that you close then will have no journal, and have to be posted by hand",
+    }
   }
 }
 
