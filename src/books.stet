@@ -178,7 +178,9 @@ pub fn Books.schedule(self, id: Str, asset: Asset) -> List<Row> {
   }
 
   // The first open period shows the adjustment that's proposed, and no later one shows any.
-  claim if @adjustment(id, asset) returns proposed { shows(result, proposed, @closed_through) }
+  claim if @proposed_adjustment(id, asset) returns proposed {
+    shows(result, proposed, @closed_through)
+  }
 
   // An asset that's been bought and kept whole is never written below the final value that's stated
   // for it, even by an adjustment, unless that value is revised.
@@ -230,7 +232,7 @@ pub fn Books.schedule(self, id: Str, asset: Asset) -> List<Row> {
 }
 
 // What the first open period has to take up for this asset.
-pub fn Books.adjustment(self, id: Str, asset: Asset) -> Adjustment {
+pub fn Books.proposed_adjustment(self, id: Str, asset: Asset) -> Adjustment {
   claim result.leads(
     standing(rows_on_record(@histories, id), @closed_through),
     standing(depreciation.calculate(asset, @calendar.pattern.months), @closed_through),
@@ -278,9 +280,9 @@ pub fn Books.ledger(self, id: Str, asset: Asset) -> Ledger {
 
   claim every period: PeriodId {
     if period == @closed_through + 1 {
-      result.adjustment(period) == @adjustment(id, asset)
+      result.adjustment_in(period) == @proposed_adjustment(id, asset)
     } else if period > @closed_through {
-      result.adjustment(period).is_zero()
+      result.adjustment_in(period).is_zero()
     }
   }
 
@@ -298,7 +300,7 @@ pub fn Books.ledger(self, id: Str, asset: Asset) -> Ledger {
   Ledger {
     rows,
     marks: @history(id).all_marks(asset, @closed_through),
-    adjustments: @adjustments(id, asset),
+    adjustments: @booked_and_proposed(id, asset),
   }
 }
 
@@ -316,15 +318,15 @@ pub proof fn closed_periods_stand(
   require was.is_on_record(earlier.history(id), earlier.closed_through)
   require now.is_on_record(later.history(id), later.closed_through)
   claim now.at(period - 1) == was.at(period - 1) and now.at(period) == was.at(period)
-  claim now.adjustment(period) == was.adjustment(period)
+  claim now.adjustment_in(period) == was.adjustment_in(period)
 
   closed_rows_stand(later.on_record(id), earlier.on_record(id), earlier.closed_through)
 }
 
 // The adjustments that have been booked, and any that's proposed.
-fn Books.adjustments(self, id: Str, asset: Asset) -> Map<PeriodId, Adjustment> {
+fn Books.booked_and_proposed(self, id: Str, asset: Asset) -> Map<PeriodId, Adjustment> {
   var adjustments = @history(id).adjustments
-  proposed = @adjustment(id, asset)
+  proposed = @proposed_adjustment(id, asset)
   if not proposed.is_zero() { adjustments[@closed_through + 1] = proposed }
   adjustments
 }
@@ -355,7 +357,7 @@ pub fn Books.close(edit self, register: Register, through: PeriodId) {
 
   // An adjustment is booked once: on the same facts, no other is proposed.
   claim every id, asset in register {
-    if @adjustment(id, asset) returns proposed { proposed.is_zero() }
+    if @proposed_adjustment(id, asset) returns proposed { proposed.is_zero() }
   }
 
   // No other asset is touched, and `compare` keeps the same old schedules.

@@ -12,17 +12,17 @@ fn only(asset: Asset) -> Register { Map.of_pairs([("lathe", asset)]) }
 
 test "an adjustment is booked once" {
   var books = Books.adopt(only(lathe), calendar_of(:yearly), 2021)
-  expect books.adjustment("lathe", lathe) == Adjustment { rounding: 0.01 }
+  expect books.proposed_adjustment("lathe", lathe) == Adjustment { rounding: 0.01 }
 
   books.close(only(lathe), 2022)
-  expect books.adjustment("lathe", lathe).is_zero()
+  expect books.proposed_adjustment("lathe", lathe).is_zero()
   expect books.schedule("lathe", lathe).map(row => (row.balance.charged, row.rounding))
     == [(33.33, 0), (66.66, 0), (100, 0.01)]
 }
 
 test "an asset that was left out of the closed periods is caught up in the first open one" {
   books = Books.adopt(Register(), calendar_of(:yearly), 2021)
-  expect books.adjustment("lathe", lathe) == Adjustment { cost: 100, catch_up: 66.67 }
+  expect books.proposed_adjustment("lathe", lathe) == Adjustment { cost: 100, catch_up: 66.67 }
   expect books.schedule("lathe", lathe).map(row => row.period) == [2022]
 }
 
@@ -51,14 +51,14 @@ test "adopting fixes a whole disposal's stated cost and proceeds, and no other e
     ],
   }
 
-  expect Books.adopt(only(sold), calendar_of(:yearly), 2021).adjustment("lathe", sold)
+  expect Books.adopt(only(sold), calendar_of(:yearly), 2021).proposed_adjustment("lathe", sold)
     == Adjustment { cost: 20, disposed: 20, cost_removed: 20, proceeds: 7 }
 }
 
 test "a change of class is no adjustment if no cost is held" {
   sold = Asset { ..lathe, events: [sale] }
   books = Books.adopt(only(sold), calendar_of(:yearly), each(2019, 2021))
-  expect books.adjustment("lathe", Asset { ..sold, class: "Plant" }).is_zero()
+  expect books.proposed_adjustment("lathe", Asset { ..sold, class: "Plant" }).is_zero()
 }
 
 test "a close upgrades books from before the journal, and no other kind changes" {
@@ -111,7 +111,7 @@ test "closed rows outlast any rewriting of the register" (
 
     // The first open period has its ordinary charge, and the adjustment on top.
     fresh = depreciation.calculate(asset, pattern.months)
-    adjustment = books.adjustment("lathe", asset)
+    adjustment = books.proposed_adjustment("lathe", asset)
     expect balance_at(rows, through + 1).charged - balance_at(rows, through).charged
       == balance_at(fresh, through + 1).charged
         - balance_at(fresh, through).charged
@@ -122,7 +122,7 @@ test "closed rows outlast any rewriting of the register" (
     books.close(only(asset), through + 1 + periods)
     books = json.decode_saved<Books>(json.encode(books))
     expect books.schedule("lathe", asset) == rows
-    expect books.adjustment("lathe", asset).is_zero()
+    expect books.proposed_adjustment("lathe", asset).is_zero()
     closed = rows.filter(row => row.period <= books.closed_through)
   }
 }
@@ -149,7 +149,9 @@ test "revised final values change no earlier figure, no cost held and nothing th
   expect now.rows.filter(row => row.period < start) == was.rows.filter(row => row.period < start)
   for period in 2019..2120 {
     expect now.position(period).cost_held() == was.position(period).cost_held()
-    expect now.adjustment(period).rounding == was.adjustment(period).rounding
-    if period <= start { expect now.adjustment(period) == was.adjustment(period) }
+    expect now.adjustment_in(period).rounding == was.adjustment_in(period).rounding
+    if period <= start {
+      expect now.adjustment_in(period) == was.adjustment_in(period)
+    }
   }
 }

@@ -121,7 +121,7 @@ fn plan_close(
 
   // No adjustment is booked unless it's accepted.
   claim if succeeds and result.before is some(client) and not accepts_adjustments {
-    every id, asset in client.register { client.books.adjustment(id, asset).is_zero() }
+    every id, asset in client.register { client.books.proposed_adjustment(id, asset).is_zero() }
   }
 
   client = with_register(folder, decode_books(saved))
@@ -129,7 +129,9 @@ fn plan_close(
   if through <= client.books.closed_through { return Closing { contents: saved, before: none } }
 
   if not accepts_adjustments
-      and client.register.any((id, asset) => not client.books.adjustment(id, asset).is_zero()) {
+      and client.register.any(
+        (id, asset) => not client.books.proposed_adjustment(id, asset).is_zero()
+      ) {
     fail Refusal {
       message: "closing would book adjustments: see `handover adjustments`, and then add --accept",
     }

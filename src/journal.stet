@@ -98,7 +98,7 @@ spec fn total_due(ledgers: [Ledger], period: PeriodId, kind: Kind, to: ClassAcco
     ledger => debit_due(
       ledger.at(period - 1),
       ledger.at(period),
-      ledger.adjustment(period),
+      ledger.adjustment_in(period),
       kind,
       to,
     )
@@ -144,7 +144,7 @@ pub fn Journal.of(ledgers: [Ledger], period: PeriodId) -> Journal {
 
     invariant journal.reconciles(ledgers[..at], period)
 
-    journal.add(ledger.position(period - 1), ledger.position(period), ledger.adjustment(period))
+    journal.add(ledger.position(period - 1), ledger.position(period), ledger.adjustment_in(period))
   }
 
   journal

@@ -23,7 +23,7 @@ pub fn Ledger.position(self, period: Int) -> Position {
 }
 
 // What a period takes up for the ones before it.
-pub fn Ledger.adjustment(self, period: PeriodId) -> Adjustment {
+pub fn Ledger.adjustment_in(self, period: PeriodId) -> Adjustment {
   @adjustments.get(period) else Adjustment {}
 }
 

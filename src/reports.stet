@@ -101,7 +101,7 @@ spec fn is_line_for(line: Line, id: Str, change: Adjustment) -> Bool {
 }
 
 spec fn count_adjusted(books: Books, assets: [MapEntry<Text, Asset>]) -> Int {
-  assets.count(entry => not books.adjustment(entry.key, entry.value).is_zero())
+  assets.count(entry => not books.proposed_adjustment(entry.key, entry.value).is_zero())
 }
 
 // Lists what the first open period has to take up, for each asset that needs anything.
@@ -109,7 +109,8 @@ pub fn adjustments(books: Books, register: Register) -> Sheet {
   // No adjustment is left off the list.
   claim if succeeds {
     every id, asset in register {
-      books.adjustment(id, asset).is_zero() or lists(result.lines, id, books.adjustment(id, asset))
+      books.proposed_adjustment(id, asset).is_zero()
+        or lists(result.lines, id, books.proposed_adjustment(id, asset))
     }
   }
 
@@ -132,12 +133,12 @@ pub fn adjustments(books: Books, register: Register) -> Sheet {
       == count_adjusted(books, register.entry_list())
     invariant every key, listed in register {
       _rest.has(key)
-        or (books.adjustment(key, listed) returns _
-          and (books.adjustment(key, listed).is_zero()
-            or lists(sheet.lines, key, books.adjustment(key, listed))))
+        or (books.proposed_adjustment(key, listed) returns _
+          and (books.proposed_adjustment(key, listed).is_zero()
+            or lists(sheet.lines, key, books.proposed_adjustment(key, listed))))
     }
 
-    change = books.adjustment(id, asset)
+    change = books.proposed_adjustment(id, asset)
     if change.is_zero() { continue }
 
     sheet.lines.push(adjustment_line(id, "{first_open.last_day}", change))

@@ -36,7 +36,7 @@ pub proof fn earlier_periods_stand(
   claim if books.ledger(id, asset) returns was and books.ledger(id, revised) returns now {
     now.at(period).balance.shows_as(was.at(period).balance)
       and now.at(period).holding == was.at(period).holding
-      and now.adjustment(period) == was.adjustment(period)
+      and now.adjustment_in(period) == was.adjustment_in(period)
   }
 
   totals_stand(asset.cost.units, asset.events, revised.events, at, period)
