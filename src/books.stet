@@ -1,11 +1,13 @@
 // The record of a client's closed periods. Closed figures are read from here and never worked out
 // again, so nothing that's entered later can reach them.
 import json { Json }
+import ./adjustment { Adjustment }
 import ./depreciation { Asset, final_value, keep_final_value }
-import ./history { Adjustment, History, as_known, holding_due, open_periods_agree, shows, tracks }
+import ./history { History, as_known, holding_due, open_periods_agree, shows, tracks }
 import ./holdings { dropped_marks_are_ignored, marked, totals, value_is_within_cost }
 import ./ledger { Ledger }
 import ./legacy { Calendar, PeriodId }
+import ./position { Position }
 import ./register { Register }
 import ./schedule {
   Row, ascends, balance_at, dropped_rows_are_ignored, later_rows_are_ignored, standing,
@@ -209,8 +211,11 @@ pub fn Books.schedule(self, id: Str, asset: Asset) -> List<Row> {
   open = history.open_rows(@recalculate(asset), @closed_through)
   spec rows = history.closed + open
   proof later_rows_are_ignored(history.closed, open, @closed_through)
-  prove history.booked() == standing(rows_on_record(@histories, id), @closed_through)
-  prove shows(rows, history.adjustment(standing(recalculated, @closed_through)), @closed_through)
+  prove history.booked_balance() == standing(rows_on_record(@histories, id), @closed_through)
+  prove if @proposed_adjustment(id, asset) returns proposed {
+    shows(rows, proposed, @closed_through)
+  }
+
   prove ascends(rows) and tracks(rows, recalculated, @closed_through)
   prove every period: Int {
     if period > @closed_through {
@@ -254,17 +259,16 @@ pub fn Books.proposed_adjustment(self, id: Str, asset: Asset) -> Adjustment {
   }
 
   history = @history(id)
-  in_schedule = history.adjustment(balance_at(@recalculate(asset), @closed_through))
-  if @kind() is :before_journal { return in_schedule }
-
-  (booked, due) = (history.booked_holding(), holding_due(asset, @closed_through))
-  holds_cost = history.booked().cost != booked.cost_removed
-  Adjustment {
-    ..in_schedule,
-    cost_removed: due.cost_removed - booked.cost_removed,
-    proceeds: due.proceeds - booked.proceeds,
-    old_class: if holds_cost and booked.class != due.class { booked.class } else { none },
+  booked = history.booked()
+  due = Position {
+    balance: balance_at(@recalculate(asset), @closed_through),
+    holding: match @kind() {
+      :adopted_with_journal(_) | :upgraded(_) => holding_due(asset, @closed_through)
+      :before_journal => booked.holding
+    },
   }
+
+  Adjustment.between(booked, due, history.unbooked_rounding)
 }
 
 // An asset's closed figures, and then the ones that closing would fix.

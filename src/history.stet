@@ -2,12 +2,14 @@
 //
 // The closed rows are kept as they are, and the open rows have the recalculated balances. So any
 // difference between the two lands in the first open period, and nowhere else.
+import ./adjustment { Adjustment, catch_up_between }
 import ./balance { Balance }
 import ./depreciation { Asset, Event }
 import ./holdings { Holding, Mark, are_in_order, holding_at, marked }
 import ./legacy { Legacy, OldAsset, OldEntry, Pattern, PeriodId }
-import ./money { CatchUp, Difference, Money }
+import ./money { Difference }
 import ./old_schedule
+import ./position { Position }
 import ./schedule {
   Row, ascends, balance_at, dropped_rows_are_ignored, is_in_order, standing, standing_follows_rows,
 }
@@ -20,35 +22,6 @@ pub data History {
   marks: List<Mark> = [],  // The class, cost removed and proceeds in the closed periods.
   adjustments: Map<PeriodId, Adjustment> = Map(),  // By the period that booked each one.
 } where is_in_order(closed) and are_in_order(marks)
-
-// What has to be added to the closed figures to reach the recalculated ones. `rounding` and
-// `catch_up` are both depreciation.
-pub data Adjustment {
-  cost: Difference = 0,
-  rounding: Difference = 0,
-  catch_up: CatchUp = 0,
-  disposed: Difference = 0,
-  cost_removed: Difference = 0,
-  proceeds: Difference = 0,
-  old_class: Text? = none,  // The class that a transfer leaves.
-}
-
-pub fn Adjustment.is_zero(self) -> Bool { self == Adjustment {} }
-
-pub fn Adjustment.changes_schedule(self) -> Bool {
-  @cost != 0 or @rounding != 0 or @catch_up != 0 or @disposed != 0
-}
-
-// The change in the value remaining.
-pub fn Adjustment.remaining(self) -> Money { @cost - @rounding - @catch_up - @disposed }
-
-// The adjustment is the whole difference, with nothing hidden and nothing added.
-pub spec fn Adjustment.leads(self, from: Balance, to: Balance) -> Bool {
-  from.cost + @cost == to.cost
-    and from.charged + @rounding + @catch_up == to.charged
-    and from.disposed + @disposed == to.disposed
-    and from.remaining + @remaining() == to.remaining
-}
 
 // The old module is told the stated facts, and of the events only a whole disposal.
 pub spec fn is_known_as(asset: Asset, known: OldAsset) -> Bool {
@@ -142,10 +115,12 @@ pub fn as_known(asset: Asset) -> Asset {
   Asset { ..asset, events: if whole_disposal(asset) is some(sale) { [sale] } else { [] } }
 }
 
-// The balance at the end of the closed periods.
-pub fn History.booked(self) -> Balance { @closed.last()?.balance else Balance.zero() }
+// Where the asset stands at the end of the closed periods.
+pub fn History.booked(self) -> Position {
+  Position { balance: @booked_balance(), holding: @marks.last()?.holding else Holding {} }
+}
 
-pub fn History.booked_holding(self) -> Holding { @marks.last()?.holding else Holding {} }
+pub fn History.booked_balance(self) -> Balance { @closed.last()?.balance else Balance.zero() }
 
 // The two have the same classes, cost removed, proceeds and adjustments, up to a period.
 pub spec fn History.posts_as(self, other: History, through: Int) -> Bool {
@@ -162,21 +137,6 @@ pub fn History.has_figures(self) -> Bool {
   not @closed.is_empty()
     or not @adjustments.is_empty()
     or @marks.any(mark => mark.holding.cost_removed != 0 or mark.holding.proceeds != 0)
-}
-
-// The part of the adjustment that's in the schedule. `due` is the recalculated balance at the end
-// of the closed periods.
-pub fn History.adjustment(self, due: Balance) -> Adjustment {
-  claim result.leads(@booked(), due)
-  claim result.rounding == @unbooked_rounding
-
-  booked = @booked()
-  Adjustment {
-    cost: due.cost - booked.cost,
-    rounding: @unbooked_rounding,
-    catch_up: due.charged - booked.charged - @unbooked_rounding,
-    disposed: due.disposed - booked.disposed,
-  }
 }
 
 // Each open row has its period's recalculated balance, and no recalculated row is left out.
@@ -212,10 +172,15 @@ pub fn History.open_rows(self, recalculated: [Row], closed_through: PeriodId) ->
   claim every row in result { row.period == closed_through + 1 or recalculated.has(row) }
 
   claim tracks(result, recalculated, closed_through)
-  claim shows(result, @adjustment(standing(recalculated, closed_through)), closed_through)
+  claim every proposed: Adjustment {
+    if proposed.leads(@booked_balance(), standing(recalculated, closed_through))
+        and proposed.rounding == @unbooked_rounding {
+      shows(result, proposed, closed_through)
+    }
+  }
 
-  adjustment = @adjustment(balance_at(recalculated, closed_through))
-  if not adjustment.changes_schedule() {
+  (booked, due) = (@booked_balance(), balance_at(recalculated, closed_through))
+  if @unbooked_rounding == 0 and not due.has_moved_since(booked) {
     return recalculated.filter(row => row.period > closed_through)
   }
 
@@ -224,8 +189,8 @@ pub fn History.open_rows(self, recalculated: [Row], closed_through: PeriodId) ->
     Row {
       period: first_open,
       balance: balance_at(recalculated, first_open),
-      rounding: adjustment.rounding,
-      catch_up: adjustment.catch_up,
+      rounding: @unbooked_rounding,
+      catch_up: catch_up_between(booked, due, @unbooked_rounding),
     },
   ]
   rows.append(recalculated.filter(row => row.period > first_open))
@@ -253,7 +218,7 @@ pub fn History.all_marks(self, asset: Asset, closed_through: PeriodId) -> List<M
 
   due = holding_due(asset, closed_through)
   var marks = copy @marks
-  if due != @booked_holding() {
+  if due != @booked().holding {
     marks.push(Mark { period: closed_through + 1, holding: due })
   }
 

@@ -1,10 +1,11 @@
 // A period's entries, which are worked out from where each asset stood before and after it.
+import ./adjustment { Adjustment }
 import ./entry { Account, ClassAccount, Entry }
-import ./history { Adjustment }
 import ./holdings { Holding }
-import ./ledger { Ledger, Position, total_accumulated, total_held }
+import ./ledger { Ledger, total_accumulated, total_held }
 import ./legacy { PeriodId }
 import ./money { Money }
+import ./position { Position }
 
 // The entries, in the order that they're posted.
 pub type Kind = transfer | adjustment | additions | disposals | depreciation

@@ -1,16 +1,14 @@
 // One asset's figures for the journal and the balances, in closed and open periods alike.
-import ./balance { Balance }
-import ./history { Adjustment, History }
-import ./holdings { Holding, Mark, are_in_order, holding_at, marked }
+import ./adjustment { Adjustment }
+import ./history { History }
+import ./holdings { Mark, are_in_order, holding_at, marked }
 import ./legacy { PeriodId }
 import ./money { Money }
+import ./position { Position }
 import ./schedule { Row, balance_at, is_in_order, standing }
 
 pub data Ledger { rows: List<Row>, marks: List<Mark>, adjustments: Map<PeriodId, Adjustment> }
   where is_in_order(rows) and are_in_order(marks)
-
-// Where an asset stands at the end of a period.
-pub data Position { balance: Balance, holding: Holding }
 
 pub spec fn Ledger.at(self, period: Int) -> Position {
   Position { balance: standing(@rows, period), holding: marked(@marks, period) }
@@ -48,20 +46,7 @@ pub fn Ledger.reaches(self, period: Int) -> Bool {
     or @adjustments.any((booked_in, _) => booked_in >= period)
 }
 
-pub fn Position.cost_held(self) -> Money { @balance.cost - @holding.cost_removed }
-
-pub fn Position.accumulated(self) -> Money { @cost_held() - @balance.remaining }
-
 pub data ClassBalance { cost_held: Money = 0, accumulated: Money = 0 }
-
-// The cost that an asset holds in a class, in cents.
-pub spec fn Position.held_in(self, class: Str) -> Int {
-  if @holding.class == class { @balance.cost.units - @holding.cost_removed.units } else { 0 }
-}
-
-pub spec fn Position.accumulated_in(self, class: Str) -> Int {
-  if @holding.class == class { @held_in(class) - @balance.remaining.units } else { 0 }
-}
 
 pub spec fn total_held(ledgers: [Ledger], class: Str, period: Int) -> Int {
   ledgers.sum(ledger => ledger.at(period).held_in(class))
