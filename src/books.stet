@@ -2,9 +2,10 @@
 // again, so nothing that's entered later can reach them.
 import json { Json }
 import ./adjustment { Adjustment }
+import ./adoption { adopted_history, as_known, is_adopted, rounds_to }
 import ./depreciation { Asset, final_value, keep_final_value }
-import ./history { History, as_known, holding_due, open_periods_agree, shows, tracks }
-import ./holdings { dropped_marks_are_ignored, marked, totals, value_is_within_cost }
+import ./history { History, open_periods_agree, shows, tracks }
+import ./holdings { dropped_marks_are_ignored, holding_due, marked, totals, value_is_within_cost }
 import ./ledger { Ledger }
 import ./legacy { Calendar, PeriodId }
 import ./position { Position }
@@ -65,7 +66,7 @@ pub fn Books.adopt(register: Register, calendar: Calendar, through: PeriodId) ->
   claim if succeeds {
     every id, asset in register {
       result.histories.get(id) is some(history)
-        and history.is_adopted(asset, calendar.pattern, through)
+        and is_adopted(history, asset, calendar.pattern, through)
     }
   }
 
@@ -77,14 +78,14 @@ pub fn Books.adopt(register: Register, calendar: Calendar, through: PeriodId) ->
   claim if succeeds {
     every id, asset in register {
       if depreciation.calculate(as_known(asset), calendar.pattern.months) returns rows {
-        result.histories.get(id) is some(history) and history.rounds_to(standing(rows, through))
+        result.histories.get(id) is some(history) and rounds_to(history, standing(rows, through))
       }
     }
   }
 
   var histories = Map<Text, History>()
   for id, asset in register {
-    histories[id] = History.adopt(asset, calendar.pattern, through)
+    histories[id] = adopted_history(asset, calendar.pattern, through)
   }
 
   ledger_start = LedgerStart { balances: 0, journal: through + 1 }

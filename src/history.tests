@@ -1,7 +1,8 @@
+import ./adoption { adopted_history }
 import ./samples { lathe }
 
 test "the old rounding is added to the first open period's charge" {
-  history = History.adopt(lathe, :yearly, 2021)
+  history = adopted_history(lathe, :yearly, 2021)
   expect history.closed.map(row => row.balance.charged) == [33.33, 66.66]
 
   rows = history.open_rows(depreciation.calculate(lathe, 12), 2021)
@@ -10,6 +11,6 @@ test "the old rounding is added to the first open period's charge" {
 }
 
 test "a cent that was left on a finished asset is charged in the first open period" {
-  rows = History.adopt(lathe, :yearly, 2025).open_rows(depreciation.calculate(lathe, 12), 2025)
+  rows = adopted_history(lathe, :yearly, 2025).open_rows(depreciation.calculate(lathe, 12), 2025)
   expect rows.map(row => (row.period, row.rounding, row.balance.remaining)) == [(2026, 0.01, 0)]
 }

@@ -132,6 +132,14 @@ spec fn reached(asset: Asset, count: Int) -> Int {
   asset.events.get(count - 1)?.period else asset.first_period
 }
 
+// The holding that the first open period starts from. It has the asset's present class, even if the
+// asset isn't in service yet.
+pub fn holding_due(asset: Asset, closed_through: PeriodId) -> Holding {
+  claim result.is_due(asset, closed_through)
+
+  Holding { ..holding_at(calculate(asset), closed_through), class: asset.class }
+}
+
 pub proof fn later_marks_take_over(marks: [Mark], later: [Mark], period: Int) {
   claim marked(marks + later, period)
     == if any mark in later { mark.period <= period } {
