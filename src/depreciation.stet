@@ -3,7 +3,7 @@
 import ./balance { Balance, Share }
 import ./legacy { LifeMonths, PeriodId }
 import ./money { Amount, Rate }
-import ./plan {
+import ./proofs/plan {
   Plan, declining_part, equal_total, finished_plan_stands, later_events_wait, planned,
 }
 import ./schedule { Row, ascends, standing }

@@ -1,8 +1,8 @@
 // The charges as the proofs describe them, one period at a time. None of this is built. It shows
 // that a period's figures owe nothing to later events.
-import ./balance { Balance }
-import ./depreciation { Asset, Change, Event }
-import ./money { Rate }
+import ../balance { Balance }
+import ../depreciation { Asset, Change, Event }
+import ../money { Rate }
 
 // All that decides an asset's next charge, in cents and months. `spread` is the amount that's being
 // charged in equal parts, since `from_age`.

@@ -1,9 +1,9 @@
 // Proves what comes of entering the amount that a refused final value gives, or a cent more.
-import ./depreciation {
+import ../depreciation {
   Asset, Event, FinalValueTooHigh, PeriodMonths, final_value, revised_to, try_calculate,
 }
 import ./plan { Plan, planned }
-import ./schedule { standing }
+import ../schedule { standing }
 
 // The two lists are the same, except that the revision at `at` is for `cents` in `entered`.
 spec fn replaces_amount(entered: [Event], events: [Event], at: Int, cents: Int) -> Bool {
