@@ -1,6 +1,6 @@
+import ./asset { Asset, Event }
 import ./balance { everything }
 import ./books { Books }
-import ./depreciation { Asset, Event }
 import ./legacy { Calendar, PeriodId }
 import ./samples { lathe }
 

@@ -1,6 +1,7 @@
 // Starts an asset's history from the old module's figures.
+import ./asset { Asset, Event }
 import ./balance { Balance }
-import ./depreciation { Asset, Event }
+import ./depreciation
 import ./history { History }
 import ./holdings { marked }
 import ./legacy { Legacy, OldAsset, Pattern, PeriodId }

@@ -3,7 +3,8 @@
 import json { Json }
 import ./adjustment { Adjustment }
 import ./adoption { adopted_history, as_known, is_adopted, rounds_to }
-import ./depreciation { Asset, final_value, keep_final_value }
+import ./asset { Asset }
+import ./depreciation { final_value, keep_final_value }
 import ./history { History, open_periods_agree, shows, tracks }
 import ./holdings { dropped_marks_are_ignored, holding_due, marked, totals, value_is_within_cost }
 import ./ledger { Ledger }

@@ -1,5 +1,6 @@
+import ./asset { Event }
 import ./balance { Share, everything }
-import ./depreciation { Event }
+import ./depreciation
 import ./legacy { Pattern }
 import ./money { Money }
 import ./samples { Offset, Sample, lathe }

@@ -1,6 +1,7 @@
 // The new charges. An asset's schedule is worked out from its facts alone, as if no period were
 // closed.
-import ./balance { Balance, Share }
+import ./asset { Asset, Change, Event }
+import ./balance { Balance }
 import ./legacy { LifeMonths, PeriodId }
 import ./money { Amount, Rate }
 import ./proofs/plan {
@@ -9,38 +10,6 @@ import ./proofs/plan {
 import ./schedule { Row, ascends, standing }
 
 pub type PeriodMonths = Int where 1 <= it <= 12
-
-pub type Change =
-  | improvement(Amount)
-  | revised_life(LifeMonths)     // The whole life, from the start of the asset's first period.
-  | revised_final_value(Amount)  // For all that's still held.
-  | disposal(Share, proceeds: Amount)
-
-// A change takes effect at the start of its period, before that period's charge.
-pub data Event { period: PeriodId, change: Change }
-
-pub fn Event.is_whole_disposal(self) -> Bool {
-  @change is :disposal(share, _) and share.is_everything()
-}
-
-pub const default_class = "General"
-
-// With no rate, the charges are equal.
-pub data Asset {
-  first_period: PeriodId,
-  cost: Amount,
-  final_value: Amount,
-  life_months: LifeMonths,
-  declining_rate: Rate?,
-  class: Text = default_class,
-  events: List<Event> = [],
-} where final_value <= cost and are_in_order(first_period, events)
-
-fn are_in_order(first_period: PeriodId, events: [Event]) -> Bool {
-  every at, event in events {
-    event.period >= if at == 0 { first_period } else { events[at - 1].period }
-  }
-}
 
 // Once this period's events are done, the revised final value is above the value remaining. No
 // charges could end there.

@@ -1,4 +1,4 @@
-import ./balance
+import ./balance { Share }
 import ./legacy { OldAsset, Pattern }
 import ./money { Money, max_amount }
 import ./old_schedule

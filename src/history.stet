@@ -4,8 +4,8 @@
 // are, and the open ones are recalculated. So any difference between the two lands in the first
 // open period, and nowhere else.
 import ./adjustment { Adjustment, catch_up_between }
+import ./asset { Asset }
 import ./balance { Balance }
-import ./depreciation { Asset }
 import ./holdings { Holding, Mark, are_in_order, holding_due, marked }
 import ./legacy { OldAsset, PeriodId }
 import ./money { Difference }

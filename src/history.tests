@@ -1,4 +1,5 @@
 import ./adoption { adopted_history }
+import ./depreciation
 import ./samples { lathe }
 
 test "the old rounding is added to the first open period's charge" {

@@ -1,6 +1,7 @@
 // What the journal has to know about an asset besides its schedule. It's kept apart from the
 // schedule's rows, since it can change when no value moves, as when a worn-out asset is sold.
-import ./depreciation { Asset, Event, after_events, default_class, moves_by, suits, total_cost }
+import ./asset { Asset, Event, default_class }
+import ./depreciation { after_events, moves_by, suits, total_cost }
 import ./legacy { PeriodId }
 import ./money { Amount }
 import ./schedule { Row, standing }

@@ -1,5 +1,5 @@
+import ./asset { Change, Event }
 import ./balance { Share, everything }
-import ./depreciation { Change, Event }
 import ./money { max_amount }
 import ./samples { half }
 

@@ -1,8 +1,9 @@
 // Takes generated clients through corrections and closes, beside a plain version of the ledger.
 import json
+import ./asset { Asset }
 import ./balance { Balance }
 import ./books { Books }
-import ./depreciation { Asset }
+import ./depreciation
 import ./legacy { Calendar, Legacy, Pattern }
 import ./register { Register }
 import ./reports

@@ -3,8 +3,9 @@
 import csv
 import time
 import unicode
+import ./asset { Asset, Change, Event, default_class }
 import ./balance { Share }
-import ./depreciation { Asset, Change, Event, default_class }
+import ./depreciation
 import ./legacy { Calendar, Legacy, LifeMonths, PeriodId }
 import ./money { Amount, Money, Percent, Rate, max_amount }
 

@@ -1,6 +1,6 @@
 import ./adjustment { Adjustment }
+import ./asset { Asset }
 import ./books { Books }
-import ./depreciation { Asset }
 import ./journal { Journal, Kind }
 import ./ledger
 import ./legacy { Calendar, Legacy, Period, PeriodId }

@@ -1,7 +1,8 @@
 // Assets that several modules' tests share. The generated ones are small enough that their events
 // often fall in the same period.
+import ./asset { Asset, Change, Event }
 import ./balance { Share }
-import ./depreciation { Asset, Change, Event }
+import ./depreciation
 import ./legacy { Pattern }
 import ./money { Money, Rate }
 

@@ -1,9 +1,8 @@
 // Proves what comes of entering the amount that a refused final value gives, or a cent more.
-import ../depreciation {
-  Asset, Event, FinalValueTooHigh, PeriodMonths, final_value, revised_to, try_calculate,
-}
-import ./plan { Plan, planned }
+import ../asset { Asset, Event }
+import ../depreciation { FinalValueTooHigh, PeriodMonths, final_value, revised_to, try_calculate }
 import ../schedule { standing }
+import ./plan { Plan, planned }
 
 // The two lists are the same, except that the revision at `at` is for `cents` in `entered`.
 spec fn replaces_amount(entered: [Event], events: [Event], at: Int, cents: Int) -> Bool {

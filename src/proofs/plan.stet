@@ -1,7 +1,7 @@
 // The charges as the proofs describe them, one period at a time. None of this is built. It shows
 // that a period's figures owe nothing to later events.
+import ../asset { Asset, Change, Event }
 import ../balance { Balance }
-import ../depreciation { Asset, Change, Event }
 import ../money { Rate }
 
 // All that decides an asset's next charge, in cents and months. `spread` is the amount that's being

@@ -1,10 +1,11 @@
 // Proves what a revised final value leaves alone, by comparing an asset with and without one.
+import ../asset { Asset, Event }
 import ../books { Books }
-import ../depreciation { Asset, Event, PeriodMonths, calculate }
+import ../depreciation { PeriodMonths, calculate }
 import ../holdings { totals }
 import ../legacy { PeriodId }
-import ./plan { Plan, planned }
 import ../schedule { standing }
+import ./plan { Plan, planned }
 
 // The two lists are the same, except that `revised` has a revised final value at `at`.
 spec fn adds_revision(revised: [Event], events: [Event], at: Int) -> Bool {
