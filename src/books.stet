@@ -4,7 +4,7 @@ import json { Json }
 import ./adjustment { Adjustment }
 import ./adoption { adopted_history, as_known, is_adopted, rounds_to }
 import ./asset { Asset }
-import ./depreciation { final_value, keep_final_value }
+import ./depreciation { final_value }
 import ./history { History, open_periods_agree, shows, tracks }
 import ./holdings { dropped_marks_are_ignored, holding_due, marked, totals, value_is_within_cost }
 import ./ledger { Ledger }
@@ -186,17 +186,8 @@ pub fn Books.schedule(self, id: Str, asset: Asset) -> List<Row> {
     shows(result, proposed, @closed_through)
   }
 
-  // An asset that's been bought and kept whole is never written below the final value that's stated
-  // for it, even by an adjustment, unless that value is revised.
-  claim if keep_final_value(asset.events) {
-    every row in result {
-      if row.period > @closed_through and row.period >= asset.first_period {
-        row.balance.remaining >= asset.final_value
-      }
-    }
-  }
-
-  // A revision replaces that limit, and after a partial disposal it's the share that's still held.
+  // An asset that's been bought is never written below its final value, even by an adjustment. That
+  // is the one that was last stated or revised, less the share of each disposal since.
   claim every period: Int {
     if period > @closed_through and period >= asset.first_period {
       standing(result, period).remaining.units
@@ -204,7 +195,7 @@ pub fn Books.schedule(self, id: Str, asset: Asset) -> List<Row> {
     }
   }
 
-  // The schedule ends exactly at that limit.
+  // The schedule ends exactly at that value.
   spec end = Int.max_value()
   claim standing(result, end).remaining.units
     == final_value(asset.final_value.units, asset.events, end)

@@ -73,12 +73,6 @@ type Progress {
   rows: List<Row> = [],
 }
 
-pub spec fn keep_final_value(events: [Event]) -> Bool {
-  every event in events {
-    event.change is not :disposal(_, _) | :revised_final_value(_)
-  }
-}
-
 // The stated cost and each improvement up to a period, in cents.
 pub spec fn total_cost(stated: Int, events: [Event], period: Int) -> Int {
   last = events.last() else return stated
@@ -93,7 +87,8 @@ pub spec fn total_cost(stated: Int, events: [Event], period: Int) -> Int {
 // The final value that was last stated or revised up to a period, less the share of each disposal
 // since then, to the nearest cent.
 pub spec fn final_value(stated: Int, events: [Event], period: Int) -> Int {
-  claim if keep_final_value(events) { result == stated }
+  claim result == stated
+    or any event in events { event.change is :disposal(_, _) | :revised_final_value(_) }
 
   last = events.last() else return stated
   before = final_value(stated, events[..events.size - 1], period)
