@@ -4,12 +4,13 @@ import json { Json }
 import ./adjustment { Adjustment }
 import ./adoption { adopted_history, as_known, is_adopted, rounds_to }
 import ./asset { Asset }
-import ./depreciation { final_value }
+import ./depreciation
 import ./history { History, open_periods_agree, shows, tracks }
 import ./holdings { dropped_marks_are_ignored, holding_due, marked, totals, value_is_within_cost }
 import ./ledger { Ledger }
 import ./legacy { Calendar, PeriodId }
 import ./position { Position }
+import ./proofs/figures { final_value }
 import ./register { Register }
 import ./schedule {
   Row, ascends, balance_at, dropped_rows_are_ignored, later_rows_are_ignored, standing,

@@ -1,9 +1,15 @@
 // The new charges. An asset's schedule is worked out from its facts alone, as if no period were
 // closed.
+part proofs/progress
+
 import ./asset { Asset, Change, Event }
 import ./balance { Balance }
 import ./legacy { LifeMonths, PeriodId }
 import ./money { Amount, Rate }
+import ./proofs/figures {
+  before_charge, final_value, has_cost_and_enough_value, has_cost_and_final_value, moves_by,
+  total_cost,
+}
 import ./proofs/plan {
   Plan, declining_part, equal_total, finished_plan_stands, later_events_wait, planned,
 }
@@ -57,160 +63,6 @@ pub fn FinalValueTooHigh.highest_amount(self, events: [Event]) -> Amount {
   panic("only a revision is refused")
 }
 
-// An amount that's charged in equal parts. Its running total is rounded, and not each part, so the
-// rounding never builds up.
-data Spread { amount: Amount, from_age: Int }
-
-// An asset during one of its periods. `age` is the months that came before that period.
-type Progress {
-  balance: Balance,
-  period: PeriodId,
-  age: Int = 0,
-  life_months: LifeMonths,
-  spread: Spread,
-  // A revised final value waits here until the period's other events have changed what remains.
-  revision: Amount? = none,
-  rows: List<Row> = [],
-}
-
-// The stated cost and each improvement up to a period, in cents.
-pub spec fn total_cost(stated: Int, events: [Event], period: Int) -> Int {
-  last = events.last() else return stated
-  before = total_cost(stated, events[..events.size - 1], period)
-  if last.period <= period and last.change is :improvement(amount) {
-    before + amount.units
-  } else {
-    before
-  }
-}
-
-// The final value that was last stated or revised up to a period, less the share of each disposal
-// since then, to the nearest cent.
-pub spec fn final_value(stated: Int, events: [Event], period: Int) -> Int {
-  claim result == stated
-    or any event in events { event.change is :disposal(_, _) | :revised_final_value(_) }
-
-  last = events.last() else return stated
-  before = final_value(stated, events[..events.size - 1], period)
-  if last.period > period { return before }
-
-  match last.change {
-    :improvement(_) | :revised_life(_) => before
-    :revised_final_value(amount) => amount.units
-    :disposal(share, _) => share.exactly_leaves(before)
-  }
-}
-
-pub spec fn agrees(balance: Balance, asset: Asset, events: [Event], period: Int) -> Bool {
-  balance.cost.units == total_cost(asset.cost.units, events, period)
-    and balance.final_value.units == final_value(asset.final_value.units, events, period)
-}
-
-// A revision that moves nothing has no row, so a later period goes by the value remaining.
-pub spec fn suits(balance: Balance, asset: Asset, events: [Event], period: Int) -> Bool {
-  balance.cost.units == total_cost(asset.cost.units, events, period)
-    and balance.remaining.units >= final_value(asset.final_value.units, events, period)
-}
-
-// The value that's still held, and the value that's been disposed of, in cents.
-pub spec data Split { held: Int, disposed: Int }
-
-// Takes a value through one period's events. A disposal takes its share of what's held just then.
-pub spec fn after_events(opening: Int, events: [Event], period: Int) -> Split {
-  claim if every event in events { event.period != period } { result.held == opening }
-  claim has_disposal_in(events, period) or result.disposed == 0
-
-  last = events.last() else return Split { held: opening, disposed: 0 }
-  before = after_events(opening, events[..events.size - 1], period)
-  if last.period != period { return before }
-
-  match last.change {
-    :improvement(amount) => Split { ..before, held: before.held + amount.units }
-    :revised_life(_) | :revised_final_value(_) => before
-    :disposal(share, _) => {
-      held = share.exactly_leaves(before.held)
-      Split { held, disposed: before.disposed + before.held - held }
-    }
-  }
-}
-
-spec fn has_disposal_in(events: [Event], period: Int) -> Bool {
-  any event in events { event.period == period and event.change is :disposal(_, _) }
-}
-
-// From the end of one period to the end of the next, each disposal takes its share and nothing else
-// is disposed of. Nor is the charge negative.
-pub spec fn moves_by(
-  from: Balance,
-  to: Balance,
-  asset: Asset,
-  events: [Event],
-  period: Int,
-) -> Bool {
-  to.disposed.units == from.disposed.units + before_charge(from, asset, events, period).disposed
-    and to.charged >= from.charged
-}
-
-spec fn before_charge(from: Balance, asset: Asset, events: [Event], period: Int) -> Split {
-  opening = if period == asset.first_period { asset.cost } else { from.remaining }
-  after_events(opening.units, events, period)
-}
-
-// The finished periods moved as these events say, and the present one lacks only its charge.
-spec fn Progress.has_moved_by(self, asset: Asset, events: [Event]) -> Bool {
-  from = standing(@rows, @period - 1)
-  every event in events { event.period <= @period }
-    and every period in asset.first_period..@period {
-      moves_by(standing(@rows, period - 1), standing(@rows, period), asset, events, period)
-    }
-    and moves_by(from, @balance, asset, events, @period)
-    and @balance.remaining.units == before_charge(from, asset, events, @period).held
-}
-
-// The finished rows, and the balance from now on, are right for these events.
-spec fn Progress.agrees(self, asset: Asset, events: [Event]) -> Bool {
-  every row in @rows {
-    row.period < @period and agrees(row.balance, asset, events, row.period)
-  }
-    and ascends(@rows)
-    and (@rows.first()?.period else @period) == asset.first_period
-    and every period in asset.first_period..@period {
-      suits(standing(@rows, period), asset, events, period)
-    }
-    and every period: Int {
-      if period >= @period {
-        @balance.cost.units == total_cost(asset.cost.units, events, period)
-          and (@revision else @balance.final_value).units
-            == final_value(asset.final_value.units, events, period)
-      }
-    }
-}
-
-spec fn Progress.plan(self) -> Plan {
-  plan = Plan {
-    cost: @balance.cost.units,
-    disposed: @balance.disposed.units,
-    remaining: @balance.remaining.units,
-    final_value: (@revision else @balance.final_value).units,
-    age: @age,
-    life_months: @life_months,
-    spread: @spread.amount.units,
-    from_age: @spread.from_age,
-  }
-
-  if @revision is none { plan } else { plan.respread() }
-}
-
-// The finished periods went as planned, and the present one has had this many of the events.
-spec fn Progress.is_on_plan(self, asset: Asset, months: Int, count: Int) -> Bool {
-  0 <= count <= asset.events.size
-    and @spread.from_age <= @age
-    and @plan() == planned(asset, months, @period - 1).after_all(asset.events[..count], @period)
-    and every period in asset.first_period..@period {
-      planned(asset, months, period).gives(standing(@rows, period))
-    }
-}
-
 pub fn calculate(asset: Asset, period_months: PeriodMonths) -> List<Row> {
   try_calculate(asset, period_months) catch _ {
     panic("the register refuses a final value that's too high")
@@ -220,13 +72,15 @@ pub fn calculate(asset: Asset, period_months: PeriodMonths) -> List<Row> {
 pub fn try_calculate(asset: Asset, period_months: PeriodMonths) -> List<Row> {
   // A Balance adds up to its cost and keeps above its final value. These are the right two amounts.
   claim if succeeds {
-    every row in result { agrees(row.balance, asset, asset.events, row.period) }
+    every row in result {
+      has_cost_and_final_value(row.balance, asset, asset.events, row.period)
+    }
   }
 
   // That holds in the periods with no row too, so no event is passed over.
   claim every period: Int {
     if succeeds and period >= asset.first_period {
-      suits(standing(result, period), asset, asset.events, period)
+      has_cost_and_enough_value(standing(result, period), asset, asset.events, period)
     }
   }
 
@@ -282,12 +136,13 @@ pub fn try_calculate(asset: Asset, period_months: PeriodMonths) -> List<Row> {
   }
 
   for at, event in asset.events {
-    invariant progress.agrees(asset, asset.events[..at])
+    invariant progress.has_amounts_for(asset, asset.events[..at])
     invariant progress.has_moved_by(asset, asset.events[..at])
     invariant progress.is_on_plan(asset, period_months, at)
 
     while progress.period < event.period {
-      invariant progress.agrees(asset, asset.events[..at]) and progress.period <= event.period
+      invariant progress.has_amounts_for(asset, asset.events[..at])
+        and progress.period <= event.period
       invariant progress.has_moved_by(asset, asset.events[..at])
       invariant progress.is_on_plan(asset, period_months, at)
 
@@ -305,7 +160,7 @@ pub fn try_calculate(asset: Asset, period_months: PeriodMonths) -> List<Row> {
   }
 
   loop {
-    invariant progress.agrees(asset, asset.events)
+    invariant progress.has_amounts_for(asset, asset.events)
     invariant progress.has_moved_by(asset, asset.events)
     invariant progress.is_on_plan(asset, period_months, asset.events.size)
 
@@ -324,6 +179,22 @@ pub fn try_calculate(asset: Asset, period_months: PeriodMonths) -> List<Row> {
 
     progress.period += 1
   }
+}
+
+// An amount that's charged in equal parts. Its running total is rounded, and not each part, so the
+// rounding never builds up.
+data Spread { amount: Amount, from_age: Int }
+
+// An asset during one of its periods. `age` is the months that came before that period.
+type Progress {
+  balance: Balance,
+  period: PeriodId,
+  age: Int = 0,
+  life_months: LifeMonths,
+  spread: Spread,
+  // A revised final value waits here until the period's other events have changed what remains.
+  revision: Amount? = none,
+  rows: List<Row> = [],
 }
 
 // Earlier charges stand, and what's left to charge is spread over the life that's left.

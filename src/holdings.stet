@@ -1,9 +1,9 @@
 // What the journal has to know about an asset besides its schedule. It's kept apart from the
 // schedule's rows, since it can change when no value moves, as when a worn-out asset is sold.
 import ./asset { Asset, Event, default_class }
-import ./depreciation { after_events, moves_by, suits, total_cost }
 import ./legacy { PeriodId }
 import ./money { Amount }
+import ./proofs/figures { after_events, has_cost_and_enough_value, moves_by, total_cost }
 import ./schedule { Row, standing }
 
 // The amounts are totals, over all of the disposals so far.
@@ -175,7 +175,7 @@ pub proof fn earlier_marks_are_summed_up(marks: [Mark], through: Int, period: In
 pub proof fn value_is_within_cost(asset: Asset, rows: [Row], period: Int) {
   require every at: Int {
     if at >= asset.first_period {
-      suits(standing(rows, at), asset, asset.events, at)
+      has_cost_and_enough_value(standing(rows, at), asset, asset.events, at)
         and moves_by(standing(rows, at - 1), standing(rows, at), asset, asset.events, at)
     }
   }

@@ -1,7 +1,8 @@
 // Proves what comes of entering the amount that a refused final value gives, or a cent more.
 import ../asset { Asset, Event }
-import ../depreciation { FinalValueTooHigh, PeriodMonths, final_value, revised_to, try_calculate }
+import ../depreciation { FinalValueTooHigh, PeriodMonths, revised_to, try_calculate }
 import ../schedule { standing }
+import ./figures { final_value }
 import ./plan { Plan, planned }
 
 // The two lists are the same, except that the revision at `at` is for `cents` in `entered`.
