@@ -4,6 +4,7 @@ part proofs/progress
 
 import ./asset { Asset, Change, Event }
 import ./balance { Balance }
+import ./final_value_limit { FinalValueTooHigh }
 import ./legacy { LifeMonths, PeriodId }
 import ./money { Amount, Rate }
 import ./proofs/figures {
@@ -16,52 +17,6 @@ import ./proofs/plan {
 import ./schedule { Row, ascends, standing }
 
 pub type PeriodMonths = Int where 1 <= it <= 12
-
-// Once this period's events are done, the revised final value is above the value remaining. No
-// charges could end there.
-pub data FinalValueTooHigh { period: PeriodId, final_value: Amount, remaining: Amount }
-
-// The final value that a period ends with, if its last revision is for this many cents.
-pub spec fn revised_to(cents: Int, events: [Event], period: Int) -> Int {
-  claim if cents >= 0 { result >= 0 }
-
-  last = events.last() else return cents
-  before = revised_to(cents, events[..events.size - 1], period)
-  if last.period != period { return before }
-
-  match last.change {
-    :improvement(_) | :revised_life(_) => before
-    :revised_final_value(_) => cents
-    :disposal(share, _) => share.exactly_leaves(before)
-  }
-}
-
-// The highest amount that the period's last revision could have. The disposals after it shrink the
-// final value, so this works back through them from the value remaining.
-pub fn FinalValueTooHigh.highest_amount(self, events: [Event]) -> Amount {
-  claim revised_to(result.units, events, @period) == @remaining.units
-  claim revised_to(result.units + 1, events, @period) > @remaining.units
-
-  var highest = @remaining
-  for at, event in reverse events {
-    invariant every cents: Int {
-      spec so_far = revised_to(cents, events[..at], @period)
-      spec at_end = revised_to(cents, events, @period)
-      (so_far != highest.units or at_end == @remaining.units)
-        and (so_far <= highest.units or at_end > @remaining.units)
-    }
-
-    if event.period != @period { continue }
-
-    match event.change {
-      :improvement(_) | :revised_life(_) => {}
-      :revised_final_value(_) => return highest
-      :disposal(share, _) => highest = share.most_that_leaves(highest)
-    }
-  }
-
-  panic("only a revision is refused")
-}
 
 pub fn calculate(asset: Asset, period_months: PeriodMonths) -> List<Row> {
   try_calculate(asset, period_months) catch _ {

@@ -78,11 +78,7 @@ pub fn parse(assets_csv: Str, events_csv: Str, calendar: Calendar) -> Register {
       add_to_total(edit total_proceeds, row.proceeds else 0, "proceeds are", line)
     }
 
-    for id, listing in listings {
-      asset = listing.finish(id)
-      listing.check_final_values(id, asset, calendar)
-      register[id] = asset
-    }
+    for id, listing in listings { register[id] = listing.finish(id, calendar) }
   })
 
   register
@@ -102,9 +98,10 @@ fn Listing.add_event(edit self, row: EventRow, calendar: Calendar, line: Int) {
 }
 
 // On one day, disposals come first, so that the part that replaces another isn't disposed of too.
-fn Listing.finish(self, id: Str) -> Asset {
+fn Listing.finish(self, id: Str, calendar: Calendar) -> Asset {
+  in_order = @events.sorted_by(dated => (dated.date, dated.event.change is not :disposal(_, _)))
   var events = List<Event>()
-  for dated in @events.sorted_by(dated => (dated.date, dated.event.change is not :disposal(_, _))) {
+  for dated in in_order {
     if events.last() is some(previous) and previous.is_whole_disposal() {
       fail BadLine { line: dated.line, problem: "all of {id} has been disposed of" }
     }
@@ -112,25 +109,24 @@ fn Listing.finish(self, id: Str) -> Asset {
     events.push(dated.event)
   }
 
-  Asset { ..@asset, events }
-}
-
-// Only the schedule can tell whether a revised final value is too high. The line to blame is the
-// revision that's in force, which is its period's last.
-fn Listing.check_final_values(self, id: Str, asset: Asset, calendar: Calendar) {
-  revisions = @events.filter(dated => dated.event.change is :revised_final_value(_))
-  if revisions.is_empty() { return }
-
-  _ = depreciation.try_calculate(asset, calendar.pattern.months) catch refused {
-    in_period = revisions.filter(dated => dated.event.period == refused.period)
-    blamed =
-      in_period.max_by(dated => (dated.date, dated.line)) else panic("only a revision is refused")
+  asset = Asset { ..@asset, events }
+  check_final_values(asset, calendar) catch refused {
+    advice = refused.advice(asset.events)
     fail BadLine {
-      line: blamed.line,
+      line: in_order[advice.at].line,
       problem: "the final value of {id} would be {refused.final_value}, "
         + "which is above the {refused.remaining} remaining before that period's charge, "
-        + "so enter at most {refused.highest_amount(asset.events)}",
+        + "so enter at most {advice.highest}",
     }
+  }
+
+  asset
+}
+
+// Only the schedule can tell whether a revised final value is too high.
+fn check_final_values(asset: Asset, calendar: Calendar) {
+  if asset.events.any(event => event.change is :revised_final_value(_)) {
+    _ = depreciation.try_calculate(asset, calendar.pattern.months)
   }
 }
 

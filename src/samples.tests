@@ -51,11 +51,9 @@ pub fn Sample.asset(self, pattern: Pattern, earliest_period: Int = 2020) -> Asse
   var asset = @as_entered(earliest_period)
   loop {
     _ = depreciation.try_calculate(asset, pattern.months) catch refused {
-      at = asset.events.find_last_where(
-        event => event.period == refused.period and event.change is :revised_final_value(_)
-      ) else panic("only a revision is refused")
+      advice = refused.advice(asset.events)
       var events = copy asset.events
-      events[at].change = :revised_final_value(refused.highest_amount(asset.events))
+      events[advice.at].change = :revised_final_value(advice.highest)
       asset = Asset { ..asset, events }
       continue
     }

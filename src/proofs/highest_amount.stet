@@ -1,6 +1,7 @@
 // Proves what comes of entering the amount that a refused final value gives, or a cent more.
 import ../asset { Asset, Event }
-import ../depreciation { FinalValueTooHigh, PeriodMonths, revised_to, try_calculate }
+import ../depreciation { PeriodMonths, try_calculate }
+import ../final_value_limit { FinalValueTooHigh, is_last_revision, revised_to }
 import ../schedule { standing }
 import ./figures { final_value }
 import ./plan { Plan, planned }
@@ -14,12 +15,6 @@ spec fn replaces_amount(entered: [Event], events: [Event], at: Int, cents: Int) 
     and amount.units == cents
     and entered[at].period == events[at].period
     and every other in 0..events.size { other == at or entered[other] == events[other] }
-}
-
-spec fn is_last_revision(events: [Event], at: Int) -> Bool {
-  0 <= at < events.size and every later in at + 1..events.size {
-    events[later].period != events[at].period or events[later].change is not :revised_final_value(_)
-  }
 }
 
 // `entered` is the asset with a new amount for a period's last revision.
@@ -46,14 +41,14 @@ pub proof fn highest_amount_stops_charges(
   months: PeriodMonths,
   refused: FinalValueTooHigh,
   entered: Asset,
-  at: Int,
   until: Int,
 ) {
   spec period = refused.period
+  spec advice = refused.advice(asset.events)
 
   require try_calculate(asset, months) fails refusal and refusal == refused
-  require enters(entered, asset, at, refused.highest_amount(asset.events).units)
-  require asset.events[at].period == period, period <= until
+  require enters(entered, asset, advice.at, advice.highest.units)
+  require period <= until
   require every event in entered.events { not period < event.period <= until }
 
   claim if try_calculate(entered, months) fails again { again.period != period }
@@ -61,7 +56,7 @@ pub proof fn highest_amount_stops_charges(
     standing(rows, until).charged == standing(rows, period - 1).charged
   }
 
-  new_opening(asset, entered, at, refused.highest_amount(asset.events).units, months)
+  new_opening(asset, entered, advice.at, advice.highest.units, months)
   nothing_is_charged(entered, months, period, until)
 }
 
@@ -70,15 +65,15 @@ pub proof fn a_cent_more_is_refused(
   months: PeriodMonths,
   refused: FinalValueTooHigh,
   entered: Asset,
-  at: Int,
 ) {
+  spec at = refused.advice(asset.events).at
+  spec cents = refused.advice(asset.events).highest.units + 1
+
   require try_calculate(asset, months) fails refusal and refusal == refused
-  require enters(entered, asset, at, refused.highest_amount(asset.events).units + 1)
-  require asset.events[at].period == refused.period
+  require enters(entered, asset, at, cents)
 
   claim not try_calculate(entered, months) returns _
 
-  spec cents = refused.highest_amount(asset.events).units + 1
   new_opening(asset, entered, at, cents, months)
   final_value_is_revised(asset.final_value.units, asset.events, entered.events, at, cents)
   charges_add_no_value(entered, months, refused.period)
