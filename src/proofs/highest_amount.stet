@@ -4,6 +4,7 @@ import ../depreciation { PeriodMonths, try_calculate }
 import ../final_value_limit { FinalValueTooHigh, is_last_revision, revised_to }
 import ../schedule { standing }
 import ./figures { final_value }
+import ./changed_events { earlier_plans_stand, has_same_terms }
 import ./plan { Plan, planned }
 
 // The two lists are the same, except that the revision at `at` is for `cents` in `entered`.
@@ -18,14 +19,10 @@ spec fn replaces_amount(entered: [Event], events: [Event], at: Int, cents: Int) 
 }
 
 // `entered` is the asset with a new amount for a period's last revision.
-spec fn enters(entered: Asset, asset: Asset, at: Int, cents: Int) -> Bool {
-  replaces_amount(entered.events, asset.events, at, cents)
+spec fn has_new_amount(entered: Asset, asset: Asset, at: Int, cents: Int) -> Bool {
+  has_same_terms(entered, asset)
+    and replaces_amount(entered.events, asset.events, at, cents)
     and is_last_revision(asset.events, at)
-    and entered.first_period == asset.first_period
-    and entered.cost == asset.cost
-    and entered.final_value == asset.final_value
-    and entered.life_months == asset.life_months
-    and entered.declining_rate == asset.declining_rate
 }
 
 // The plan once a period's events are done, and before its charge.
@@ -47,7 +44,7 @@ pub proof fn highest_amount_stops_charges(
   spec advice = refused.advice(asset.events)
 
   require try_calculate(asset, months) fails refusal and refusal == refused
-  require enters(entered, asset, advice.at, advice.highest.units)
+  require has_new_amount(entered, asset, advice.at, advice.highest.units)
   require period <= until
   require every event in entered.events { not period < event.period <= until }
 
@@ -70,7 +67,7 @@ pub proof fn a_cent_more_is_refused(
   spec cents = refused.advice(asset.events).highest.units + 1
 
   require try_calculate(asset, months) fails refusal and refusal == refused
-  require enters(entered, asset, at, cents)
+  require has_new_amount(entered, asset, at, cents)
 
   claim not try_calculate(entered, months) returns _
 
@@ -108,56 +105,14 @@ proof fn charges_add_no_value(asset: Asset, months: PeriodMonths, period: Int) {
 
 // The new amount changes only the final value that its period's events end with.
 proof fn new_opening(asset: Asset, entered: Asset, at: Int, cents: Int, months: Int) {
-  require enters(entered, asset, at, cents)
+  require has_new_amount(entered, asset, at, cents)
 
   spec period = asset.events[at].period
   claim opening(entered, months, period).remaining == opening(asset, months, period).remaining
   claim opening(entered, months, period).final_value == revised_to(cents, asset.events, period)
 
-  earlier_plans_stand(asset, entered, at, cents, months, period - 1)
+  earlier_plans_stand(asset, entered, at, months, period - 1)
   amount_is_followed(planned(asset, months, period - 1), asset.events, entered.events, at, cents)
-}
-
-proof fn earlier_plans_stand(
-  asset: Asset,
-  entered: Asset,
-  at: Int,
-  cents: Int,
-  months: Int,
-  period: Int,
-) {
-  require enters(entered, asset, at, cents), period < asset.events[at].period
-  decreases period - asset.first_period + 1
-  claim planned(entered, months, period) == planned(asset, months, period)
-
-  if period >= asset.first_period {
-    earlier_plans_stand(asset, entered, at, cents, months, period - 1)
-    amount_waits(
-      planned(asset, months, period - 1),
-      asset.events,
-      entered.events,
-      at,
-      cents,
-      period,
-    )
-  }
-}
-
-proof fn amount_waits(
-  plan: Plan,
-  events: [Event],
-  entered: [Event],
-  at: Int,
-  cents: Int,
-  period: Int,
-) {
-  require replaces_amount(entered, events, at, cents), period < events[at].period
-  claim plan.after_all(entered, period) == plan.after_all(events, period)
-
-  last = events.size - 1
-  if at < last {
-    amount_waits(plan, events[..last], entered[..last], at, cents, period)
-  }
 }
 
 proof fn amount_is_followed(plan: Plan, events: [Event], entered: [Event], at: Int, cents: Int) {

@@ -5,7 +5,7 @@ import ../depreciation { PeriodMonths, calculate }
 import ../holdings { totals }
 import ../legacy { PeriodId }
 import ../schedule { standing }
-import ./plan { Plan, planned }
+import ./changed_events { earlier_plans_stand, has_same_terms }
 
 // The two lists are the same, except that `revised` has a revised final value at `at`.
 spec fn adds_revision(revised: [Event], events: [Event], at: Int) -> Bool {
@@ -14,14 +14,10 @@ spec fn adds_revision(revised: [Event], events: [Event], at: Int) -> Bool {
     and events == revised[..at] + revised[at + 1..]
 }
 
-spec fn revises(revised: Asset, asset: Asset, at: Int) -> Bool {
-  adds_revision(revised.events, asset.events, at)
-    and revised.first_period == asset.first_period
-    and revised.cost == asset.cost
-    and revised.final_value == asset.final_value
-    and revised.life_months == asset.life_months
-    and revised.declining_rate == asset.declining_rate
+spec fn has_extra_revision(revised: Asset, asset: Asset, at: Int) -> Bool {
+  has_same_terms(revised, asset)
     and revised.class == asset.class
+    and adds_revision(revised.events, asset.events, at)
 }
 
 // A revised final value changes no figure in a period before its own.
@@ -33,7 +29,7 @@ pub proof fn earlier_periods_stand(
   at: Int,
   period: PeriodId,
 ) {
-  require revises(revised, asset, at), period < revised.events[at].period
+  require has_extra_revision(revised, asset, at), period < revised.events[at].period
   claim if books.ledger(id, asset) returns was and books.ledger(id, revised) returns now {
     now.at(period).balance.shows_as(was.at(period).balance)
       and now.at(period).holding == was.at(period).holding
@@ -55,7 +51,7 @@ pub proof fn cost_held_stands(
   at: Int,
   period: PeriodId,
 ) {
-  require revises(revised, asset, at)
+  require has_extra_revision(revised, asset, at)
   claim if books.ledger(id, asset) returns was and books.ledger(id, revised) returns now {
     now.at(period).cost_held() == was.at(period).cost_held()
   }
@@ -65,7 +61,7 @@ pub proof fn cost_held_stands(
 }
 
 proof fn cost_stands(asset: Asset, revised: Asset, at: Int, months: PeriodMonths, period: Int) {
-  require revises(revised, asset, at)
+  require has_extra_revision(revised, asset, at)
   claim if calculate(asset, months) returns was and calculate(revised, months) returns now {
     standing(now, period).cost == standing(was, period).cost
   }
@@ -74,32 +70,12 @@ proof fn cost_stands(asset: Asset, revised: Asset, at: Int, months: PeriodMonths
 }
 
 proof fn charges_stand(asset: Asset, revised: Asset, at: Int, months: PeriodMonths, period: Int) {
-  require revises(revised, asset, at), period < revised.events[at].period
+  require has_extra_revision(revised, asset, at), period < revised.events[at].period
   claim if calculate(asset, months) returns was and calculate(revised, months) returns now {
     standing(now, period).shows_as(standing(was, period))
   }
 
-  plan_stands(asset, revised, at, months, period)
-}
-
-proof fn plan_stands(asset: Asset, revised: Asset, at: Int, months: Int, period: Int) {
-  require revises(revised, asset, at), period < revised.events[at].period
-  decreases period - asset.first_period + 1
-  claim planned(revised, months, period) == planned(asset, months, period)
-
-  if period >= asset.first_period {
-    plan_stands(asset, revised, at, months, period - 1)
-    revision_waits(planned(asset, months, period - 1), asset.events, revised.events, at, period)
-  }
-}
-
-proof fn revision_waits(plan: Plan, events: [Event], revised: [Event], at: Int, period: Int) {
-  require adds_revision(revised, events, at), period < revised[at].period
-  claim plan.after_all(revised, period) == plan.after_all(events, period)
-
-  if at < events.size {
-    revision_waits(plan, events[..events.size - 1], revised[..revised.size - 1], at, period)
-  }
+  earlier_plans_stand(asset, revised, at, months, period)
 }
 
 proof fn totals_stand(stated: Int, events: [Event], revised: [Event], at: Int, period: Int) {
