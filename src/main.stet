@@ -5,9 +5,11 @@ import cli
 import io
 import system
 import time
-import ./client { Refusal }
+import ./client
 import ./legacy { Calendar, Day, Month, OutsideCalendar, Pattern }
 import ./old_schedule { BadOldFigures }
+import ./periods { balances_period, journal_periods, open_period_warning }
+import ./refusal { Refusal }
 import ./register { Register }
 import ./reports { Grouping }
 import ./sheet { Sheet }
@@ -127,14 +129,14 @@ fn run(command: Command, edit warning: Text?) -> Text {
     }
     :journal(folder, options) => {
       loaded = client.load(folder.path())
-      (first, last) = loaded.journal_periods(options.from, options.through)
+      (first, last) = journal_periods(loaded.books, options.from, options.through)
       assets = chosen(loaded.register, options.asset)
-      warning = loaded.open_period_warning(first, last)
+      warning = open_period_warning(loaded.books, first, last)
       render_with_total(reports.journals(loaded.books, assets, first, last), options.csv)
     }
     :balances(folder, options) => {
       loaded = client.load(folder.path())
-      period = loaded.balances_period(options.through)
+      period = balances_period(loaded.books, options.through)
       render_with_total(reports.balances(loaded.books, loaded.register, period), options.csv)
     }
   }

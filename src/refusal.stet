@@ -1,0 +1,2 @@
+// A reason to stop, in the user's words.
+pub data Refusal { message: Text }
