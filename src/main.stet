@@ -99,47 +99,65 @@ View is cli.Cli { asset as "--asset ID", grouping as "--by" }
 // Nothing else writes a file.
 claim never uses files except [files.read, client.adopt, client.close]
 
-// Returns what to print, and sets any warning that goes with it.
-fn run(command: Command, edit warning: Text?) -> Text {
+// What a command prints. A warning goes to standard error.
+data Output { text: Text, warning: Text? = none }
+
+fn run(command: Command) -> Output {
   match command {
-    :adopt(folder, options) => {
-      client.adopt(folder.path(), options.calendar(), options.through)
-      "Closed through {options.through} with the old module's figures.\n"
-    }
-    :schedule(folder, view) => {
-      loaded = client.load(folder.path())
-      assets = chosen(loaded.register, view.asset)
-      render(reports.schedules(loaded.books, assets, view.grouping), view.csv)
-    }
-    :compare(folder, view) => {
-      loaded = client.load(folder.path())
-      assets = chosen(loaded.register, view.asset)
-      render(reports.comparison(loaded.books, assets, view.grouping), view.csv)
-    }
-    :adjustments(folder, format) => {
-      loaded = client.load(folder.path())
-      proposed = reports.adjustments(loaded.books, loaded.register)
-      if format.csv { proposed.csv() } else { describe_adjustments(proposed) }
-    }
-    :close(folder, options) => {
-      before = client.close(folder.path(), options.through, options.accept)
-        else return "{options.through} was already closed, so nothing changed.\n"
-      booked = reports.adjustments(before.books, before.register)
-      describe_adjustments(booked) + "Closed through {options.through}.\n"
-    }
-    :journal(folder, options) => {
-      loaded = client.load(folder.path())
-      (first, last) = journal_periods(loaded.books, options.from, options.through)
-      assets = chosen(loaded.register, options.asset)
-      warning = open_period_warning(loaded.books, first, last)
-      render_with_total(reports.journals(loaded.books, assets, first, last), options.csv)
-    }
-    :balances(folder, options) => {
-      loaded = client.load(folder.path())
-      period = balances_period(loaded.books, options.through)
-      render_with_total(reports.balances(loaded.books, loaded.register, period), options.csv)
-    }
+    :adopt(folder, options) => run_adopt(folder.path(), options)
+    :schedule(folder, options) => run_schedule(folder.path(), options)
+    :compare(folder, options) => run_compare(folder.path(), options)
+    :adjustments(folder, options) => run_adjustments(folder.path(), options)
+    :close(folder, options) => run_close(folder.path(), options)
+    :journal(folder, options) => run_journal(folder.path(), options)
+    :balances(folder, options) => run_balances(folder.path(), options)
   }
+}
+
+fn run_adopt(folder: Path, options: Adopt) -> Output {
+  client.adopt(folder, options.calendar(), options.through)
+  Output { text: "Closed through {options.through} with the old module's figures.\n" }
+}
+
+fn run_schedule(folder: Path, options: View) -> Output {
+  loaded = client.load(folder)
+  assets = chosen(loaded.register, options.asset)
+  Output { text: render(reports.schedules(loaded.books, assets, options.grouping), options.csv) }
+}
+
+fn run_compare(folder: Path, options: View) -> Output {
+  loaded = client.load(folder)
+  assets = chosen(loaded.register, options.asset)
+  Output { text: render(reports.comparison(loaded.books, assets, options.grouping), options.csv) }
+}
+
+fn run_adjustments(folder: Path, options: Format) -> Output {
+  loaded = client.load(folder)
+  proposed = reports.adjustments(loaded.books, loaded.register)
+  Output { text: if options.csv { proposed.csv() } else { describe_adjustments(proposed) } }
+}
+
+fn run_close(folder: Path, options: Close) -> Output {
+  before = client.close(folder, options.through, options.accept)
+    else return Output { text: "{options.through} was already closed, so nothing changed.\n" }
+  booked = reports.adjustments(before.books, before.register)
+  Output { text: describe_adjustments(booked) + "Closed through {options.through}.\n" }
+}
+
+fn run_journal(folder: Path, options: Journal) -> Output {
+  loaded = client.load(folder)
+  (first, last) = journal_periods(loaded.books, options.from, options.through)
+  assets = chosen(loaded.register, options.asset)
+  warning = open_period_warning(loaded.books, first, last)
+  entries = reports.journals(loaded.books, assets, first, last)
+  Output { text: render_with_total(entries, options.csv), warning }
+}
+
+fn run_balances(folder: Path, options: Balances) -> Output {
+  loaded = client.load(folder)
+  period = balances_period(loaded.books, options.through)
+  balances = reports.balances(loaded.books, loaded.register, period)
+  Output { text: render_with_total(balances, options.csv) }
 }
 
 fn describe_adjustments(adjustments: Sheet) -> Text {
@@ -180,8 +198,7 @@ fn report_error(exit_code: u8, message: Str) -> u8 {
 
 fn main() -> u8 {
   command = cli.read<Command>("handover") catch e { return cli.report(e) }
-  var warning: Text? = none
-  output = run(command, edit warning) catch e {
+  output = run(command) catch e {
     return report_error(1, match e {
       Refusal(refusal) => refusal.message
       io.Error(reason) => "{reason.unquoted()}"
@@ -191,9 +208,11 @@ fn main() -> u8 {
   }
 
   var exit_code: u8 = 0
-  io.write_stdout(output) catch e { exit_code = report_error(3, "the output is incomplete: {e}") }
+  io.write_stdout(output.text) catch e {
+    exit_code = report_error(3, "the output is incomplete: {e}")
+  }
 
   // This comes last, so that a long report doesn't scroll it out of sight.
-  if warning is some(message) { io.print_error("handover: {message}") }
+  if output.warning is some(message) { io.print_error("handover: {message}") }
   exit_code
 }
