@@ -17,44 +17,51 @@ import ./sheet { Sheet }
 // Rewrites a client's depreciation schedules, and leaves the closed periods as they are. CLIENT is
 // a folder with assets.csv and events.csv.
 type Command =
-  | adopt(client: cli.File, Adopt)         // take over the old module's closed periods
-  | schedule(client: cli.File, View)       // print the schedules
-  | compare(client: cli.File, View)        // set the schedules beside the old module's
-  | adjustments(client: cli.File, Format)  // propose adjustments for the first open period
-  | close(client: cli.File, Close)         // close more periods, with the new figures
-  | journal(client: cli.File, Journal)     // print the entries to post to the ledger
-  | balances(client: cli.File, Balances)   // print each class's cost and accumulated depreciation
+  // take over the old module's closed periods
+  | adopt(client: cli.File, AdoptOptions)
+  // print the schedules
+  | schedule(client: cli.File, ViewOptions)
+  // set the schedules beside the old module's
+  | compare(client: cli.File, ViewOptions)
+  // propose adjustments for the first open period
+  | adjustments(client: cli.File, FormatOptions)
+  // close more periods, with the new figures
+  | close(client: cli.File, CloseOptions)
+  // print the entries to post to the ledger
+  | journal(client: cli.File, JournalOptions)
+  // print each class's cost and accumulated depreciation
+  | balances(client: cli.File, BalancesOptions)
 
-data Adopt {
+data AdoptOptions {
   periods: Pattern,               // how the year is divided
   year_end: YearEnd,              // the last day of the financial year, such as 06-30
-  week_end: Weekday = :saturday,  // the day that ends a 4-4-5 week
+  week_end: WeekEnd = :saturday,  // the day that ends a 4-4-5 week
   through: time.Date,             // the last day of the last closed period
 }
 
-data View {
+data ViewOptions {
   asset: Text?,                // show only this asset
   grouping: Grouping = :year,  // what each line covers
   csv: Bool,                   // print CSV
 }
 
-data Format {
+data FormatOptions {
   csv: Bool,  // print CSV
 }
 
-data Close {
+data CloseOptions {
   through: time.Date,  // the last day of the last period to close
   accept: Bool,        // book the proposed adjustments
 }
 
-data Journal {
+data JournalOptions {
   from: time.Date,     // show the periods that end on or after this day
   through: time.Date,  // and on or before this one
   asset: Text?,        // show only this asset
   csv: Bool,           // print CSV
 } where from <= through, "--from is after --through"
 
-data Balances {
+data BalancesOptions {
   through: time.Date,  // the last day of a period, open or closed
   csv: Bool,           // print CSV
 }
@@ -75,26 +82,26 @@ YearEnd is FromText {
   }
 }
 
-type Weekday = monday | tuesday | wednesday | thursday | friday | saturday | sunday
+type WeekEnd = monday | tuesday | wednesday | thursday | friday | saturday | sunday
 
 Command is cli.Cli
 
-Adopt is cli.Cli {
+AdoptOptions is cli.Cli {
   periods as "--periods",
   year_end as "--year-end MM-DD",
   week_end as "--week-end",
   through as "--through DATE"
 }
 
-Format is cli.Cli
-Close is cli.Cli { through as "--through DATE" }
+FormatOptions is cli.Cli
+CloseOptions is cli.Cli { through as "--through DATE" }
 
-Journal is cli.Cli {
+JournalOptions is cli.Cli {
   from as "--from DATE", through as "--through DATE", asset as "--asset ID"
 }
 
-Balances is cli.Cli { through as "--through DATE" }
-View is cli.Cli { asset as "--asset ID", grouping as "--by" }
+BalancesOptions is cli.Cli { through as "--through DATE" }
+ViewOptions is cli.Cli { asset as "--asset ID", grouping as "--by" }
 
 // Nothing else writes a file.
 claim never uses files except [files.read, client.adopt, client.close]
@@ -114,37 +121,37 @@ fn run(command: Command) -> Output {
   }
 }
 
-fn run_adopt(folder: Path, options: Adopt) -> Output {
+fn run_adopt(folder: Path, options: AdoptOptions) -> Output {
   client.adopt(folder, options.calendar(), options.through)
   Output { text: "Closed through {options.through} with the old module's figures.\n" }
 }
 
-fn run_schedule(folder: Path, options: View) -> Output {
+fn run_schedule(folder: Path, options: ViewOptions) -> Output {
   loaded = client.load(folder)
   assets = chosen(loaded.register, options.asset)
   Output { text: render(reports.schedules(loaded.books, assets, options.grouping), options.csv) }
 }
 
-fn run_compare(folder: Path, options: View) -> Output {
+fn run_compare(folder: Path, options: ViewOptions) -> Output {
   loaded = client.load(folder)
   assets = chosen(loaded.register, options.asset)
   Output { text: render(reports.comparison(loaded.books, assets, options.grouping), options.csv) }
 }
 
-fn run_adjustments(folder: Path, options: Format) -> Output {
+fn run_adjustments(folder: Path, options: FormatOptions) -> Output {
   loaded = client.load(folder)
   proposed = reports.adjustments(loaded.books, loaded.register)
   Output { text: if options.csv { proposed.csv() } else { describe_adjustments(proposed) } }
 }
 
-fn run_close(folder: Path, options: Close) -> Output {
+fn run_close(folder: Path, options: CloseOptions) -> Output {
   before = client.close(folder, options.through, options.accept)
     else return Output { text: "{options.through} was already closed, so nothing changed.\n" }
   booked = reports.adjustments(before.books, before.register)
   Output { text: describe_adjustments(booked) + "Closed through {options.through}.\n" }
 }
 
-fn run_journal(folder: Path, options: Journal) -> Output {
+fn run_journal(folder: Path, options: JournalOptions) -> Output {
   loaded = client.load(folder)
   (first, last) = journal_periods(loaded.books, options.from, options.through)
   assets = chosen(loaded.register, options.asset)
@@ -153,7 +160,7 @@ fn run_journal(folder: Path, options: Journal) -> Output {
   Output { text: render_with_total(entries, options.csv), warning }
 }
 
-fn run_balances(folder: Path, options: Balances) -> Output {
+fn run_balances(folder: Path, options: BalancesOptions) -> Output {
   loaded = client.load(folder)
   period = balances_period(loaded.books, options.through)
   balances = reports.balances(loaded.books, loaded.register, period)
@@ -168,7 +175,7 @@ fn describe_adjustments(adjustments: Sheet) -> Text {
   }
 }
 
-fn Adopt.calendar(self) -> Calendar {
+fn AdoptOptions.calendar(self) -> Calendar {
   Calendar {
     pattern: @periods,
     end_month: @year_end.month,
