@@ -3,8 +3,8 @@ import ../asset { Asset, Event }
 import ../depreciation { PeriodMonths, try_calculate }
 import ../final_value_limit { FinalValueTooHigh, is_last_revision, revised_to }
 import ../schedule { standing }
-import ./figures { final_value }
 import ./changed_events { earlier_plans_stand, has_same_terms }
+import ./figures { final_value }
 import ./plan { Plan, planned }
 
 // The two lists are the same, except that the revision at `at` is for `cents` in `entered`.
